@@ -1,0 +1,58 @@
+// The grid of hexagons that a hunt is played on.
+
+// `row` counts southward. `column` counts eastward, from a line that leans half a cell to the east
+// with each row, so that a step in one direction changes both numbers in the same way everywhere.
+// The numbers are narrow so that the distance between any two cells fits in an Int.
+pub data Cell { column: i16, row: i16 }
+
+pub fn Cell.new(column: Int, row: Int) -> Cell { Cell { column: i16(column), row: i16(row) } }
+
+// These go clockwise from north, which is the order in which the herring break a tie.
+pub table Direction | columns: Int | rows: Int {
+  northeast         | 1            | -1
+  east              | 1            | 0
+  southeast         | 0            | 1
+  southwest         | -1           | 1
+  west              | -1           | 0
+  northwest         | 0            | -1
+}
+
+pub fn Cell.toward(self, direction: Direction) -> Cell {
+  Cell(direction.columns + @column, direction.rows + @row)
+}
+
+pub fn Cell.neighbors(self) -> [Cell; 6] {
+  claim every cell: Cell { result.has(cell) == (@steps_to(cell) == 1) }
+
+  [
+    @toward(:northeast), @toward(:east), @toward(:southeast),
+    @toward(:southwest), @toward(:west), @toward(:northwest),
+  ]
+}
+
+// How many steps apart two cells are, whatever lies between them.
+pub fn Cell.steps_to(self, other: Cell) -> Int {
+  claim result >= 0 and (result == 0) == (self == other)
+
+  (columns, rows) = (Int(other.column) - @column, Int(other.row) - @row)
+  max(max(columns.abs(), rows.abs()), (columns + rows).abs())
+}
+
+// The square of the straight line between two cells' centers, which is always a whole number.
+pub fn Cell.squared_distance_to(self, other: Cell) -> Int {
+  (columns, rows) = (Int(other.column) - @column, Int(other.row) - @row)
+  columns * columns + columns * rows + rows * rows
+}
+
+// This cell, and all that are no more than `steps` from it.
+pub fn Cell.within(self, steps: Int) -> List<Cell> {
+  var cells = List<Cell>()
+  for row in Int(@row) - steps..=Int(@row) + steps {
+    for column in Int(@column) - steps..=Int(@column) + steps {
+      cell = Cell(column, row)
+      if @steps_to(cell) <= steps { cells.push(cell) }
+    }
+  }
+
+  cells
+}
