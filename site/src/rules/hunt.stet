@@ -1,0 +1,103 @@
+// One hunt, from the first call to the lunge. Only this file knows where the school is.
+import ./cell { Cell }
+import ./cloud { Cloud, Clue }
+import ./curtain { curtain_turns }
+import ./position { Move, Position, Refusal }
+import ./sea { Sea }
+
+pub type Outcome = caught | missed | dived | out_of_breath
+
+// How things stood after a move. The first step of a hunt has no move.
+pub data Step { move: Move?, position: Position, school: Cell }
+
+pub type Hunt {
+  pub readonly position: Position,
+  pub readonly outcome: Outcome?,
+  school: Cell,
+  steps: List<Step>,
+}
+  // The cloud never rules out the cell that the school is really in.
+  claim @position.cloud.cells.has(@school)
+  claim every curtain in @position.curtains {
+    curtain.blown_on <= @position.turn < curtain.blown_on + curtain_turns
+  }
+  claim @outcome is not none or @position.turn < @position.breath
+
+pub fn Hunt.new(sea: Sea, school: Cell, breath: Int, curtains: Int) -> Hunt {
+  require sea.haunts.has(school) and breath > 0
+
+  position = Position { cloud: Cloud(sea), whale: sea.whale_start, curtains_left: curtains, breath }
+  Hunt { position, outcome: none, school, steps: [Step { move: none, position, school }] }
+}
+
+// Every step of the hunt, with the school's real trail. It's a secret until the hunt is over.
+pub fn Hunt.story(self) -> [Step]? {
+  claim (result is none) == (@outcome is none)
+
+  if @outcome is none { none } else { @steps[..] }
+}
+
+// Fails with a Refusal if the move isn't allowed.
+pub fn Hunt.play(edit self, move: Move) {
+  spec before = old @position
+  claim fails == (old @outcome is not none or before.refusal(move) is not none)
+  claim if fails { identical(self, old self) }
+
+  // Only a call moves the school, by one step, and never through a standing curtain.
+  claim if @school != old @school {
+    move == :call
+      and (old @school).steps_to(@school) == 1
+      and every curtain in before.curtains { not curtain.separates(old @school, @school) }
+  }
+
+  // The cloud's clues are the calls that were made, with the answers that the school really gave.
+  claim identical(@position.cloud.sea, before.cloud.sea)
+  claim if succeeds and move == :call {
+    call = before.next_call()
+    clue = Clue { call, answer: call.answer_from(before.cloud.sea, old @school) }
+    @position.cloud.clues == before.cloud.clues + [clue]
+      and @school == call.startle(before.cloud.sea, old @school)
+  } else {
+    @position.cloud.clues == before.cloud.clues
+  }
+
+  // Every move but a curtain takes one turn, and a curtain stands until its turns are up.
+  claim if succeeds {
+    @position.turn == before.turn + if move is :blow(_) { 0 } else { 1 }
+  }
+
+  claim if succeeds and move is :blow(cell) { @position.curtains.has(before.curtain_behind(cell)) }
+  claim every curtain in before.curtains {
+    @position.curtains.has(curtain) == (@position.turn < curtain.blown_on + curtain_turns)
+  }
+
+  // A player who's sure never misses, and nobody catches a school that's somewhere else.
+  claim if succeeds and move is :lunge(_) and before.cloud.is_sure() { @outcome == :caught }
+  claim if succeeds { (@outcome == :caught) == (move == :lunge(@school)) }
+
+  if @outcome is not none { fail Refusal.hunt_is_over }
+  if @position.refusal(move) is some(refusal) { fail refusal }
+
+  match move {
+    :call => {
+      call = @position.next_call()
+      answer = call.answer_from(@position.cloud.sea, @school)
+      @school = call.startle(@position.cloud.sea, @school)
+      @position.cloud.learn(Clue { call, answer })
+      if answer.has_dived { @outcome = :dived }
+    }
+    :swim(cell) => @position.whale = cell
+    :blow(cell) => {
+      @position.curtains.push(@position.curtain_behind(cell))
+      @position.curtains_left -= 1
+    }
+    :lunge(cell) => {
+      @position.whale = cell
+      @outcome = if cell == @school { :caught } else { :missed }
+    }
+  }
+
+  if move is not :blow(_) { @position.end_turn() }
+  if @outcome is none and @position.turns_left() == 0 { @outcome = :out_of_breath }
+  @steps.push(Step { move, position: @position, school: @school })
+}

@@ -1,0 +1,82 @@
+// All that the player can see of a hunt, and which moves it allows.
+import ./call { Call }
+import ./cell { Cell }
+import ./cloud { Cloud }
+import ./curtain { Curtain, curtain_range }
+
+pub type Move = call | swim(Cell) | blow(Cell) | lunge(Cell)
+
+pub type Refusal =
+  | hunt_is_over
+  | rock
+  | too_deep
+  | already_there
+  | out_of_reach
+  | out_of_range
+  | no_curtains_left
+  | already_blown
+  | outside_cloud
+  | not_cornered
+
+pub data Position {
+  cloud: Cloud,
+  whale: Cell,
+  // These are only the curtains that are still standing.
+  curtains: List<Curtain> = [],
+  curtains_left: Int,
+  // How many turns have been taken, out of the `breath` that the whale began with.
+  turn: Int = 0,
+  breath: Int,
+}
+
+pub fn Position.turns_left(self) -> Int { @breath - @turn }
+
+// The call that the whale would make now.
+pub fn Position.next_call(self) -> Call { Call { whale: @whale, curtains: @curtains } }
+
+// The curtain that the whale would blow now, behind this cell.
+pub fn Position.curtain_behind(self, middle: Cell) -> Curtain {
+  Curtain { center: @whale, middle, blown_on: @turn }
+}
+
+pub fn Position.end_turn(edit self) {
+  @turn += 1
+  turn = @turn
+  @curtains.retain(curtain => curtain.turns_left(turn) > 0)
+}
+
+// Why a move isn't allowed, or none if it is. This can't give the school away, since a Position
+// doesn't know where that is.
+pub fn Position.refusal(self, move: Move) -> Refusal? {
+  match move {
+    :call => none
+    :swim(cell) => if cell == @whale { :already_there } else { @refusal_to_reach(cell) }
+    :blow(cell) => @refusal_to_blow(cell)
+    :lunge(cell) => @refusal_to_lunge(cell)
+  }
+}
+
+fn Position.refusal_to_reach(self, cell: Cell) -> Refusal? {
+  if @cloud.sea.is_rock(cell) { return :rock }
+  if not @cloud.sea.water.has(cell) { return :too_deep }
+  if not @cloud.sea.is_in_reach(@whale, cell) { return :out_of_reach }
+  none
+}
+
+fn Position.refusal_to_blow(self, cell: Cell) -> Refusal? {
+  if @curtains_left <= 0 { return :no_curtains_left }
+  if @cloud.sea.is_rock(cell) { return :rock }
+  if not @cloud.sea.water.has(cell) { return :too_deep }
+  if @whale.steps_to(cell) > curtain_range { return :out_of_range }
+  if @curtains.has(@curtain_behind(cell)) { return :already_blown }
+  none
+}
+
+// Herring that have a way out would outswim a lunge. A lunge that can't succeed is refused, so that
+// a slip of the hand doesn't end the hunt.
+fn Position.refusal_to_lunge(self, cell: Cell) -> Refusal? {
+  if not @cloud.cells.has(cell) { return :outside_cloud }
+  if not @cloud.sea.is_in_reach(@whale, cell) { return :out_of_reach }
+  if not @next_call().corners(@cloud.sea, cell) { return :not_cornered }
+  none
+}
