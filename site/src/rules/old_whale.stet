@@ -109,7 +109,7 @@ fn choices_at(position: Position, station: Station) -> List<(Move, F64)> {
   for middle in station.cell.within(curtain_range) {
     if not sea.water.has(middle) or not cells.any(cell => cell.steps_to(middle) <= 1) { continue }
     curtain = Curtain { center: station.cell, middle, blown_on: turn }
-    penned = Call { ..call, curtains: call.curtains + [curtain] }
+    penned = Call { ..call, curtains: (copy call.curtains) + [curtain] }
     turns = outlook.after_calling(sea, penned, turn, cells, foresight)
     choices.push((:blow(middle), worth_of_a_curtain + turns))
   }
