@@ -24,6 +24,7 @@ body { background: var(--panel) }
   display: grid;
   grid-template: "sea header" auto "sea panel" minmax(0, 1fr) / minmax(0, 1fr) 24rem;
   height: 100dvh;
+  background: var(--panel);
 }
 
 .game > header {
@@ -37,3 +38,50 @@ body { background: var(--panel) }
 h1 { flex: 1; margin: 0; font-size: 1.4rem; font-style: italic; font-weight: 400; color: var(--bubble) }
 
 canvas { grid-area: sea; width: 100%; height: 100%; background: var(--night); touch-action: manipulation }
+
+/* The panel */
+
+.panel {
+  grid-area: panel;
+  display: flex;
+  flex-direction: column;
+  gap: 1rem;
+  padding: 1.1rem 1.25rem 0.75rem;
+  overflow-y: auto;
+}
+
+.panel p { margin: 0 }
+.panel h2 { margin: 0 0 0.3rem; font: 1.8rem / 1.2 var(--font-heading) }
+.panel hgroup p { color: var(--dim) }
+.panel > footer { display: flex; justify-content: space-between; margin-top: auto }
+
+.panel h2 small {
+  display: block;
+  font: 600 0.7rem var(--font-sans);
+  letter-spacing: 0.14em;
+  color: var(--dim);
+}
+
+.breath p { display: flex; justify-content: space-between; font-size: 0.85rem }
+.breath span + span { color: var(--dim) }
+.breath div { display: flex; gap: 3px; margin-top: 0.4rem }
+.breath i { flex: 1; height: 8px; border-radius: 4px; background: var(--bubble); transition: background 0.5s }
+.breath i.spare { background: #52768c }
+.breath i.spent { background: #122636 }
+
+/* This has room for its longest message, so that the buttons below it stay put. */
+.news { display: grid; align-items: center; min-height: 3lh; font: 1.15rem / 1.3 var(--font-heading) }
+
+.call-box { display: grid; gap: 0.6rem }
+.call { min-height: 3.2rem; border: 0; font-size: 1.15rem; background: var(--bubble); color: var(--night) }
+.call:hover { filter: brightness(1.1) }
+.risky .call { background: var(--peril) }
+.peril { color: var(--peril); font-size: 0.85rem; text-align: center }
+
+.forecast { display: grid; grid-template-columns: repeat(3, 1fr); margin: 0; padding: 0; list-style: none }
+.forecast li { display: grid; margin: 0; text-align: center; line-height: 1.3 }
+.forecast small { color: var(--dim) }
+.forecast .silent b { font-weight: 400; opacity: 0.75 }
+.echo-near { color: var(--near) }
+.echo-middling { color: var(--middling) }
+.echo-far { color: var(--far) }

@@ -1,8 +1,64 @@
-import test_tabs { css, open_tab, wait }
+// The Cove's cells, as (column, row). The whale is at (0,2), and the haunts are in brackets.
+//
+//            (1,0)  (2,0)  [3,0]
+//        (0,1)  (1,1)  [2,1]  [3,1]  [4,1]
+//    (-1,2) (0,2)  (1,2)  [2,2]  [3,2]  [4,2]  (5,2)
+//        (-1,3) (0,3)  [1,3]  [2,3]  [3,3]
+//            (-1,4) (0,4)  [1,4]
+import test_tabs { css, open_tab }
+import ./helpers { Player, settle }
+import ./picture/layout { Point, center_of }
+import ./rules/cell { Cell }
 
-test "the sea is drawn" with test_tabs {
-  tab = open_tab("/")
-  wait(50ms)
-  water = tab.color_at(css("canvas"), 450.0, 400.0)
-  expect water.b > water.g > water.r
+with test_tabs
+
+test "the first screen counts the cloud's cells by their echoes" {
+  player = Player(1, 0)
+  expect player.reads("h2") == ["Hunt 1 The Cove"]
+  expect player.news() == "They're in one of 11 cells."
+  expect player.reads(".forecast b") == ["3 near", "8 middling", "0 far"]
+  expect player.reads(".breath span") == ["Breath for 14 turns", "0 taken, par 9"]
+  expect player.glowing_cells(Cell(0, 2)) == player.sea.haunts.keys()
+}
+
+test "a call keeps the cells that fit its echo, and moves them a step away" {
+  player = Player(1, 4)
+  player.tab.click("Call")
+  expect player.news() == "The echo was near. They're in one of 3 cells."
+  expect player.glowing_cells(Cell(0, 2)) == [Cell(3, 0), Cell(3, 2), Cell(2, 3)]
+  expect player.reads(".forecast b") == ["0 near", "3 middling", "0 far"]
+  expect player.reads(".breath span") == ["Breath for 13 turns", "1 taken, par 9"]
+  expect player.tab.count(css(".breath i.spent")) == 1
+  expect player.tab.count(css(".breath i.spare")) == 5
+}
+
+test "an arrow shows where a cell would flee, and a ring that it's cornered" {
+  player = Player(1, 0)
+  settle()
+  expect player.color_between(Cell(2, 1), Cell(3, 0)).r > 180
+  expect player.color_between(Cell(3, 2), Cell(4, 1)).r < 100
+  ring = player.color_at(center_of(Cell(3, 0)) + Point { x: 38.0 })
+  expect ring.g > 200 and ring.r < 110
+}
+
+test "a call that could lose the school has a warning and a red arrow" {
+  player = Player(3, 1)
+  expect player.reads(".peril").is_empty()
+  player.tab.click("Call")
+  expect player.reads(".peril") == ["A call now will lose them to the deep."]
+  settle()
+  arrow = player.color_between(Cell(5, 0), Cell(6, 0))
+  expect arrow.r > 240 and arrow.g < 110
+}
+
+test "starting over brings back the whole cloud and a full breath" {
+  player = Player(1, 4)
+  player.tab.click("Call")
+  player.tab.click("Start over")
+  expect player.news() == "They're in one of 11 cells."
+  expect player.reads(".breath span") == ["Breath for 14 turns", "0 taken, par 9"]
+}
+
+test "a link to a level that doesn't exist opens the first" {
+  expect open_tab("/?level=99&seed=1").texts(css("h2")) == ["Hunt 1 The Cove"]
 }

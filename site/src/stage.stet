@@ -1,27 +1,41 @@
 // The canvas, and the loop that paints it.
 import browser
-import ./picture/layout { Layout, Point, center_of }
-import ./picture/scenery
-import ./picture/whale
-import ./rules/levels { levels }
+import math { pi, tau }
+import ./game
+import ./picture/layout { Point }
+import ./picture/scene { Scene }
+import ./picture/timing { Timing }
+
+live showing = Scene { change: game.change }
 
 pub view Stage() {
   <canvas id="sea" role="img" aria-label="The sea" on.mount={await animate(element)}></canvas>
 }
 
+// For people who've asked for less motion, nothing sways and every move is already over.
+const stillness = Timing { time: 0.0, age: 60.0 }
+
 fn animate(canvas: HTMLCanvasElement) {
   pen = canvas.get_context("2d") else return
+  var changes = game.changes, changed_at = 0.0, last_time = 0.0, heading = 0.0
   loop {
     time = (await Window.next_frame()) / 1000.0
-    size = fit(canvas, pen)
-    sea = levels[0].sea
-    layout = Layout(sea, size.x, size.y)
-    scenery.draw_darkness(pen, size, time)
-    pen.translate(layout.origin.x, layout.origin.y)
-    pen.scale(layout.scale, layout.scale)
-    scenery.draw_sea(pen, sea, time)
-    whale.draw(pen, center_of(sea.whale_start), 0.0, time)
+    if changes != game.changes { (changes, changed_at) = (game.changes, time) }
+
+    is_still = Window.matches_media("(prefers-reduced-motion: reduce)")
+    timing = if is_still { stillness } else { Timing { time, age: time - changed_at } }
+    if @showing.whale_heading() is some(wanted) {
+      heading = turned(heading, wanted, if is_still { 1.0 } else { (time - last_time) * 7.0 })
+    }
+
+    last_time = time
+    @showing.draw(pen, fit(canvas, pen), heading, timing)
   }
+}
+
+// Turns a share of the way toward another heading, by the shorter way round.
+fn turned(heading: F64, wanted: F64, share: F64) -> F64 {
+  heading + ((wanted - heading + pi).floor_mod(tau) - pi) * min(share, 1.0)
 }
 
 // Gives the canvas a pixel for each of the screen's, and returns its size in CSS pixels, which the

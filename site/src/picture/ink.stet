@@ -76,3 +76,15 @@ pub fn placed(pen: Pen, at: Point, heading: F64, size: F64, draw: fn()) {
   draw()
   pen.restore()
 }
+
+// Writes words with a dark edge, so that they can be read over anything.
+pub fn write(pen: Pen, words: Str, center: Point, font: Str, ink: Ink) {
+  pen.font = font
+  pen.text_align = :center
+  pen.text_baseline = :middle
+  pen.stroke_style = Ink.night.at(0.85)
+  pen.line_width = 7
+  pen.stroke_text(words, center.x, center.y)
+  pen.fill_style = ink.at(1.0)
+  pen.fill_text(words, center.x, center.y)
+}

@@ -9,7 +9,7 @@ pub fn draw(pen: Pen, at: Point, heading: F64, time: F64) {
   beat = (time * 2.0).sin()
   tail = Point { x: -58.0, y: 4.0 * beat }
   ink.glow(pen, at, 100.0, :bubble, 0.2)
-  ink.placed(pen, at, heading, 1.05, () => {
+  ink.placed(pen, at, heading, 0.95, () => {
     for side in [-1.0, 1.0] {
       shoulder = Point { x: 18.0, y: 14.0 * side }
       ink.placed(pen, shoulder, side * (2.15 + 0.12 * beat), 1.0, () => draw_flipper(pen, side))

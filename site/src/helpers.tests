@@ -1,0 +1,43 @@
+// What the page tests share.
+import test_tabs { BrowserTab, TestColor, css, open_blank_tab, wait }
+import ./picture/layout { Layout, Point, center_of }
+import ./rules/cell { Cell }
+import ./rules/levels { levels }
+import ./rules/sea { Sea }
+
+pub data Player { tab: BrowserTab, sea: Sea, layout: Layout }
+
+// Opens a level. The seed counts through the map's haunts in reading order, from 0.
+pub fn Player.new(level: Int, seed: Int, width: Int = 1280, height: Int = 800) -> Player {
+  tab = open_blank_tab()
+  tab.resize(width, height)
+  tab.visit("/?level={level}&seed={seed}")
+  tab.set_frame_rate(1)
+  sea = levels[level - 1].sea
+  box = tab.bounding_box(css("canvas"))
+  Player { tab, sea, layout: Layout(sea, box.width, box.height) }
+}
+
+pub fn Player.reads(self, selector: Str) -> List<Text> { @tab.texts(css(selector)) }
+pub fn Player.news(self) -> Text { @reads(".news").join("") }
+
+// Lets the picture catch up with the last move.
+pub fn settle() { wait(4s) }
+
+pub fn Player.color_at(self, point: Point) -> TestColor {
+  pixel = @layout.pixel_of(point)
+  @tab.color_at(css("canvas"), pixel.x, pixel.y)
+}
+
+// The cells that are lit up as part of the cloud, in reading order. It looks near the top corner of
+// each, where no fish or arrow is. The whale lights up its own cell, so that's left out.
+pub fn Player.glowing_cells(self, whale: Cell) -> List<Cell> {
+  settle()
+  @sea.water.keys().filter(cell => {
+    cell != whale and @color_at(center_of(cell) - Point { y: 45.0 }).g > 62
+  })
+}
+
+pub fn Player.color_between(self, a: Cell, b: Cell) -> TestColor {
+  @color_at(center_of(a).toward(center_of(b), 0.5))
+}
