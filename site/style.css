@@ -38,6 +38,7 @@ body { background: var(--panel) }
 h1 { flex: 1; margin: 0; font-size: 1.4rem; font-style: italic; font-weight: 400; color: var(--bubble) }
 
 canvas { grid-area: sea; width: 100%; height: 100%; background: var(--night); touch-action: manipulation }
+canvas.aimed { cursor: pointer }
 
 /* The panel */
 
@@ -71,12 +72,13 @@ canvas { grid-area: sea; width: 100%; height: 100%; background: var(--night); to
 
 /* This has room for its longest message, so that the buttons below it stay put. */
 .news { display: grid; align-items: center; min-height: 3lh; font: 1.15rem / 1.3 var(--font-heading) }
+.news.refused { color: var(--near) }
 
 .call-box { display: grid; gap: 0.6rem }
 .call { min-height: 3.2rem; border: 0; font-size: 1.15rem; background: var(--bubble); color: var(--night) }
 .call:hover { filter: brightness(1.1) }
 .risky .call { background: var(--peril) }
-.peril { color: var(--peril); font-size: 0.85rem; text-align: center }
+.peril { min-height: 1lh; color: var(--peril); font-size: 0.85rem; text-align: center }
 
 .forecast { display: grid; grid-template-columns: repeat(3, 1fr); margin: 0; padding: 0; list-style: none }
 .forecast li { display: grid; margin: 0; text-align: center; line-height: 1.3 }
@@ -85,3 +87,24 @@ canvas { grid-area: sea; width: 100%; height: 100%; background: var(--night); to
 .echo-near { color: var(--near) }
 .echo-middling { color: var(--middling) }
 .echo-far { color: var(--far) }
+
+.tools { display: grid; grid-template-columns: repeat(3, 1fr); gap: 0.5rem }
+.tools p { grid-column: 1 / -1; font-size: 0.85rem; color: var(--dim) }
+
+.tools button {
+  flex-direction: column;
+  gap: 0.3rem;
+  height: auto;
+  padding: 0.7rem 0.25rem;
+  border: 1px solid var(--line);
+  background: transparent;
+}
+
+.tools button svg { width: 1.35rem; height: 1.35rem }
+.tools button.idle { color: #6d8799 }
+.tools button:hover { background: #0c2233 }
+.tools button[aria-pressed="true"] { border-color: var(--bubble); background: #12324a }
+
+@media (hover: hover) {
+  .for-touch { display: none }
+}

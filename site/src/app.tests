@@ -43,7 +43,7 @@ test "an arrow shows where a cell would flee, and a ring that it's cornered" {
 
 test "a call that could lose the school has a warning and a red arrow" {
   player = Player(3, 1)
-  expect player.reads(".peril").is_empty()
+  expect player.reads(".peril").join("") == ""
   player.tab.click("Call")
   expect player.reads(".peril") == ["A call now will lose them to the deep."]
   settle()

@@ -21,6 +21,30 @@ pub fn Player.new(level: Int, seed: Int, width: Int = 1280, height: Int = 800) -
 pub fn Player.reads(self, selector: Str) -> List<Text> { @tab.texts(css(selector)) }
 pub fn Player.news(self) -> Text { @reads(".news").join("") }
 
+pub fn Player.hover(self, cell: Cell) {
+  pixel = @layout.pixel_of(center_of(cell))
+  @tab.point_at(css("canvas"), pixel.x, pixel.y)
+}
+
+pub fn Player.pick(self, cell: Cell) {
+  @hover(cell)
+  @tab.pointer_down()
+  @tab.pointer_up()
+}
+
+pub fn Player.touch(self, cell: Cell) {
+  pixel = @layout.pixel_of(center_of(cell))
+  @tab.finger_down(css("canvas"), pixel.x, pixel.y)
+}
+
+pub fn Player.tap(self, cell: Cell) {
+  @touch(cell)
+  @tab.finger_up()
+}
+
+pub fn Player.turns_taken(self) -> Int { @tab.count(css(".breath i.spent")) }
+pub fn Player.tool(self) -> Text { @reads(".tools [aria-pressed=true]").join("") }
+
 // Lets the picture catch up with the last move.
 pub fn settle() { wait(4s) }
 
@@ -34,7 +58,8 @@ pub fn Player.color_at(self, point: Point) -> TestColor {
 pub fn Player.glowing_cells(self, whale: Cell) -> List<Cell> {
   settle()
   @sea.water.keys().filter(cell => {
-    cell != whale and @color_at(center_of(cell) - Point { y: 45.0 }).g > 62
+    color = @color_at(center_of(cell) - Point { y: 45.0 })
+    cell != whale and color.r + color.g + color.b > 158
   })
 }
 

@@ -1,10 +1,16 @@
 // What's beside the sea while a hunt goes on: its news, its figures and its moves.
 import icons { Icon }
+import ./controls { Tool }
 import ./game
 import ./rules/call { Echo }
 import ./words
 
 live position = game.hunt.position
+
+live news = match controls.refusal {
+  some(refusal) => words.explain(refusal)
+  none => words.report(game.change.move, @position)
+}
 
 pub view Panel() {
   <section class="panel" aria-label="The hunt">
@@ -13,10 +19,11 @@ pub view Panel() {
       <p>{game.level.introduction}</p>
     </hgroup>
     <Breath/>
-    <p class="news" role="status">{words.report(game.change.move, @position)}</p>
+    <p class="news" class.refused={controls.refusal is not none} role="status">{@news}</p>
     <CallBox/>
+    <Tools/>
     <footer>
-      <button class="ghost" on.click={game.start(game.deal.level)}>
+      <button class="ghost" on.click={controls.start(game.deal.level)}>
         <Icon name={icons.rotate_ccw}/>"Start over"
       </button>
     </footer>
@@ -41,17 +48,46 @@ view Breath() {
 view CallBox() {
   live warning = words.dive_warning(@position)
 
+  // The second half of a double click mustn't make a call whose warning has only just appeared.
+  fn press(event: PointerEvent) {
+    if event.click_count <= 1 or @warning is none { controls.attempt(:call) }
+  }
+
   <div class="call-box" class.risky={@warning is not none}>
-    <button class="call" on.click={game.play(:call)}><Icon name={icons.radio}/>"Call"</button>
+    <button class="call" on.click={press(event)}><Icon name={icons.radio}/>"Call"</button>
     <ul class="forecast" aria-label="How the cloud would answer">
       for echo in Echo.all {
-        count = @position.cloud.count_echoing(@position.next_call(), echo)
+        count = @position.cloud.count_echoing(@position.call_after(controls.aim), echo)
         <li class="echo-{echo.name}" class.silent={count == 0}>
           <b>"{count} {echo.name}"</b>
           <small>{words.range_of(echo)}</small>
         </li>
       }
     </ul>
-    if @warning is some(warning) { <p class="peril" role="alert">{warning}</p> }
+    <p class="peril" role="alert">{@warning else ""}</p>
   </div>
+}
+
+view Tools() {
+  <div class="tools" role="group" aria-label="What picking a cell does">
+    <ToolButton tool={:swim}><Icon name={icons.navigation}/>"Swim"</ToolButton>
+    <ToolButton tool={:curtain}>
+      <Icon name={icons.bubbles}/>"Curtain ×{@position.curtains_left}"
+    </ToolButton>
+    <ToolButton tool={:lunge}><Icon name={icons.fish}/>"Lunge"</ToolButton>
+    <p>
+      {words.instructions(controls.tool, not controls.targets.is_empty())}
+      <span class="for-touch">" Tap once to preview, and again to do it."</span>
+    </p>
+  </div>
+}
+
+view ToolButton(tool: Tool, children: view()) {
+  <button
+    aria-pressed={controls.tool == tool}
+    class.idle={controls.targets_of(tool).is_empty()}
+    on.click={controls.choose(tool)}
+  >
+    children()
+  </button>
 }

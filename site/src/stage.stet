@@ -1,15 +1,44 @@
 // The canvas, and the loop that paints it.
 import browser
 import math { pi, tau }
+import ./controls
 import ./game
-import ./picture/layout { Point }
+import ./picture/layout { Layout, Point }
 import ./picture/scene { Scene }
 import ./picture/timing { Timing }
+import ./rules/cell { Cell }
 
-live showing = Scene { change: game.change }
+live showing = Scene {
+  change: game.change,
+  targets: controls.targets,
+  cursor: controls.cursor,
+  aim: controls.aim,
+}
 
 pub view Stage() {
-  <canvas id="sea" role="img" aria-label="The sea" on.mount={await animate(element)}></canvas>
+  <canvas
+    id="sea"
+    role="img"
+    aria-label="The sea"
+    class.aimed={controls.aim is not none}
+    on.mount={await animate(element)}
+    on.pointermove={if not event.touch { controls.point_at(cell_under(event)) }}
+    on.pointerleave={if not event.touch { controls.point_at(none) }}
+    on.click={click(event)}
+  ></canvas>
+}
+
+fn cell_under(event: PointerEvent) -> Cell {
+  Layout(game.level.sea, event.width, event.height).cell_at(Point { x: event.x, y: event.y })
+}
+
+// A double click counts once, since the first click may have changed the tool.
+fn click(event: PointerEvent) {
+  if event.touch {
+    controls.tap(cell_under(event))
+  } else if event.click_count <= 1 {
+    controls.use_tool_on(cell_under(event))
+  }
 }
 
 // For people who've asked for less motion, nothing sways and every move is already over.
@@ -24,7 +53,7 @@ fn animate(canvas: HTMLCanvasElement) {
 
     is_still = Window.matches_media("(prefers-reduced-motion: reduce)")
     timing = if is_still { stillness } else { Timing { time, age: time - changed_at } }
-    if @showing.whale_heading() is some(wanted) {
+    if @showing.whale_heading(timing) is some(wanted) {
       heading = turned(heading, wanted, if is_still { 1.0 } else { (time - last_time) * 7.0 })
     }
 

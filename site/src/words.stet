@@ -1,6 +1,8 @@
 // The sentences that the page says about a hunt.
+import ./controls { Tool }
 import ./rules/call { Echo }
-import ./rules/position { Move, Position }
+import ./rules/curtain { curtain_range, curtain_turns }
+import ./rules/position { Move, Position, Refusal }
 
 pub table range_of(echo: Echo) -> Str {
   :near     => "0–2 steps"
@@ -13,6 +15,7 @@ pub fn report(move: Move?, position: Position) -> Text {
   news = match move {
     some(:call) if position.cloud.clues.last() is some(clue) =>
       "The echo was {clue.answer.echo.name}. "
+    some(:blow(_)) => "A curtain rises, and will stand for {curtain_turns} turns. "
     else => ""
   }
 
@@ -25,4 +28,25 @@ pub fn dive_warning(position: Position) -> Text? {
   if diving == 0 { return none }
   if diving == position.cloud.cells.size { return "A call now will lose them to the deep." }
   "From {diving.with_noun("cell", "cells")}, a call now would lose them to the deep."
+}
+
+pub table explain(refusal: Refusal) -> Text {
+  :hunt_is_over     => "This hunt is over."
+  :rock             => "That isn't open water."
+  :too_deep         => "That's the deep. You can't hunt there."
+  :already_there    => "You're already there."
+  :out_of_reach     => "That's out of reach. You can go two steps, through water."
+  :out_of_range     => "Your bubbles carry only {curtain_range} steps."
+  :no_curtains_left => "You have no curtains left."
+  :already_blown    => "You've just blown that curtain."
+  :outside_cloud    => "They can't be there. Lunge at a glowing cell."
+  :not_cornered     => "They'd slip away. Corner them against rock or a curtain first."
+}
+
+pub table instructions(tool: Tool, has_targets: Bool) -> Text {
+  :swim    | _     => "Pick a cell up to two steps away. It takes a turn, but doesn't startle them."
+  :curtain | true  => "Pick a cell to wall off its far side for {curtain_turns} turns. Blowing a curtain takes no turn."
+  :curtain | false => "Your bubbles are spent."
+  :lunge   | true  => "Pick a ringed cell within two steps. You get only one lunge."
+  :lunge   | false => "There's nothing to lunge at yet. You need a ringed, cornered cell within two steps."
 }

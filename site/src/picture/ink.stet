@@ -88,3 +88,11 @@ pub fn write(pen: Pen, words: Str, center: Point, font: Str, ink: Ink) {
   pen.fill_style = ink.at(1.0)
   pen.fill_text(words, center.x, center.y)
 }
+
+// A number on a small disc.
+pub fn badge(pen: Pen, number: Str, center: Point, ink: Ink) {
+  circle(pen, center, 17.0)
+  fill(pen, Ink.night.at(1.0))
+  stroke(pen, ink.at(1.0), 2.5)
+  write(pen, number, center + Point { y: 1.0 }, "bold 21px sans-serif", ink)
+}

@@ -1,11 +1,13 @@
 // Everything that's on the canvas, in the order that it's painted.
 import browser
+import ../rules/cell { Cell }
 import ../rules/cloud { Clue }
 import ../rules/position { Move, Position }
+import ./bubbles
 import ./echo
 import ./herring
-import ./ink { Pen }
-import ./layout { Layout, Point, center_of }
+import ./ink { Ink, Pen }
+import ./layout { Layout, Point, cell_radius, center_of }
 import ./scenery
 import ./timing { Timing }
 import ./whale
@@ -17,11 +19,20 @@ pub fn Change.at_rest(position: Position) -> Change {
   Change { before: position, move: none, after: position }
 }
 
-pub data Scene { change: Change }
+pub data Scene {
+  change: Change,
+  targets: List<Cell>,
+  cursor: Cell?,
+  // The move that the player is thinking of. The cloud is drawn as it would then respond to a call.
+  aim: Move?,
+}
 
-// Where the whale wants to face, which is toward the middle of the cloud.
-pub fn Scene.whale_heading(self) -> F64? {
+// Where the whale wants to face, which is the way that it's swimming, and then toward the cloud.
+pub fn Scene.whale_heading(self, timing: Timing) -> F64? {
   position = @change.after
+  swim = center_of(position.whale) - center_of(@change.before.whale)
+  if swim.length() > 0.0 and timing.swim() < 1.0 { return swim.angle() }
+
   var pull = Point {}
   for cell in position.cloud.cells { pull += center_of(cell) - center_of(position.whale) }
   if pull.length() < 1.0 { none } else { pull.angle() }
@@ -38,9 +49,11 @@ pub fn Scene.draw(self, pen: Pen, size: Point, heading: F64, timing: Timing) {
   pen.line_join = :round
 
   scenery.draw_sea(pen, sea, timing.time)
-  echo.draw_ranges(pen, sea, position.next_call())
-  whale.draw(pen, center_of(position.whale), heading, timing.time)
+  echo.draw_ranges(pen, sea, position.call_after(@aim))
+  @draw_targets(pen)
+  @draw_whale(pen, heading, timing)
   @draw_cloud(pen, timing)
+  @draw_curtains(pen, timing)
   if @new_clue() is some(clue) { echo.draw_call(pen, clue, timing) }
 }
 
@@ -52,6 +65,53 @@ fn Scene.draw_cloud(self, pen: Pen, timing: Timing) {
   if @new_clue() is some(clue) and timing.flight() < 1.0 {
     herring.draw_fright(pen, @change.before.cloud, clue, timing)
   } else {
-    herring.draw_cloud(pen, @change.after.cloud, @change.after.next_call(), timing.time)
+    herring.draw_cloud(pen, @change.after.cloud, @change.after.call_after(@aim), timing.time)
   }
+}
+
+fn Scene.draw_targets(self, pen: Pen) {
+  for cell in @targets {
+    ink.hexagon(pen, center_of(cell), cell_radius - 9.0)
+    ink.stroke(pen, Ink.bubble.at(0.24), 2.0)
+  }
+
+  if @cursor is some(cell) and not @change.after.cloud.sea.is_rock(cell) {
+    ink.hexagon(pen, center_of(cell), cell_radius - 5.0)
+    ink.stroke(pen, Ink.silver.at(if @aim is none { 0.3 } else { 0.95 }), 3.5)
+  }
+}
+
+fn Scene.draw_whale(self, pen: Pen, heading: F64, timing: Timing) {
+  here = center_of(@change.after.whale)
+  whale.draw(pen, center_of(@change.before.whale).toward(here, timing.swim()), heading, timing.time)
+  if @aim is some(:swim(cell) | :lunge(cell)) {
+    pen.global_alpha = 0.4
+    whale.draw(pen, center_of(cell), (center_of(cell) - here).angle(), timing.time)
+    pen.global_alpha = 1.0
+  }
+}
+
+fn Scene.draw_curtains(self, pen: Pen, timing: Timing) {
+  (before, after) = (@change.before, @change.after)
+  sea = after.cloud.sea
+
+  // A curtain whose last turn this was stays until the herring have been seen to stop at it.
+  pen.global_alpha = 1.0 - timing.between(0.85, 1.2)
+  for curtain in before.curtains.filter(it => not after.curtains.has(it)) {
+    bubbles.draw_curtain(pen, sea, curtain, before.turn, timing.time)
+  }
+
+  lasting = after.call_after(@aim).curtains
+  for curtain in after.curtains {
+    rise = if before.curtains.has(curtain) { 1.0 } else { timing.between(-0.3, 0.4) }
+    pen.global_alpha = if lasting.has(curtain) { rise } else { 0.3 }
+    bubbles.draw_curtain(pen, sea, curtain, after.turn, timing.time)
+  }
+
+  if @aim is some(:blow(middle)) {
+    pen.global_alpha = 0.5
+    bubbles.draw_curtain(pen, sea, after.curtain_behind(middle), after.turn, timing.time)
+  }
+
+  pen.global_alpha = 1.0
 }

@@ -12,3 +12,6 @@ pub fn Timing.between(self, start: F64, end: F64) -> F64 {
 
 // How far the herring have fled from a call.
 pub fn Timing.flight(self) -> F64 { @between(0.55, 0.95) }
+
+// How far the whale has come toward its new cell.
+pub fn Timing.swim(self) -> F64 { @between(0.0, 0.8) }

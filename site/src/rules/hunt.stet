@@ -71,6 +71,11 @@ pub fn Hunt.play(edit self, move: Move) {
     @position.curtains.has(curtain) == (@position.turn < curtain.blown_on + curtain_turns)
   }
 
+  // A swim or a curtain does just what its preview showed.
+  claim if succeeds and move is :swim(_) | :blow(_) {
+    @position.next_call() == before.call_after(move)
+  }
+
   // A player who's sure never misses, and nobody catches a school that's somewhere else.
   claim if succeeds and move is :lunge(_) and before.cloud.is_sure() { @outcome == :caught }
   claim if succeeds { (@outcome == :caught) == (move == :lunge(@school)) }

@@ -45,6 +45,15 @@ pub fn Position.end_turn(edit self) {
   @curtains.retain(curtain => curtain.turns_left(turn) > 0)
 }
 
+// The call that the whale could make after a swim or a curtain that it's thinking of.
+pub fn Position.call_after(self, move: Move?) -> Call {
+  match move {
+    some(:swim(whale)) => Call { whale, curtains: @curtains.filter(it => it.turns_left(@turn) > 1) }
+    some(:blow(middle)) => Call { whale: @whale, curtains: @curtains + [@curtain_behind(middle)] }
+    else => @next_call()
+  }
+}
+
 // Why a move isn't allowed, or none if it is. This can't give the school away, since a Position
 // doesn't know where that is.
 pub fn Position.refusal(self, move: Move) -> Refusal? {

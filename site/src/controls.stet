@@ -1,0 +1,72 @@
+// What the player is about to do: the tool in hand, and the cell that it's aimed at.
+import ./deal { LevelNumber }
+import ./game
+import ./rules/cell { Cell }
+import ./rules/position { Move, Refusal }
+
+pub type Tool = swim | curtain | lunge
+
+fn Tool.move_at(self, cell: Cell) -> Move {
+  match self {
+    :swim => :swim(cell)
+    :curtain => :blow(cell)
+    :lunge => :lunge(cell)
+  }
+}
+
+pub var tool = Tool.swim
+pub var cursor: Cell? = none
+
+// Why the last thing that the player tried wasn't allowed.
+pub var refusal: Refusal? = none
+
+// The cells that the tool can be used on.
+pub live targets = targets_of(@tool)
+
+// The move that the cursor points to, if that's allowed.
+pub live aim: Move? = if @cursor is some(cell) and @targets.has(cell) {
+  @tool.move_at(cell)
+} else {
+  none
+}
+
+pub fn targets_of(choice: Tool) -> List<Cell> {
+  if game.hunt.outcome is not none { return [] }
+  game.level.sea.cells().filter(cell => game.hunt.position.refusal(choice.move_at(cell)) is none)
+}
+
+pub fn choose(choice: Tool) {
+  @tool = choice
+  @refusal = none
+}
+
+pub fn point_at(cell: Cell?) { @cursor = cell }
+
+pub fn use_tool_on(cell: Cell) { attempt(@tool.move_at(cell)) }
+
+// A finger can't hover, so its first tap shows what a move would do, and its second makes it.
+pub fn tap(cell: Cell) {
+  is_first = @cursor != cell
+  @cursor = cell
+  @refusal = none
+  if not (is_first and @targets.has(cell)) { use_tool_on(cell) }
+}
+
+pub fn attempt(move: Move) {
+  game.play(move) catch reason {
+    @refusal = reason
+    return
+  }
+
+  // After a curtain the tool stays as it is, or the pointer would at once preview a swim, and hide
+  // what the curtain has done.
+  can_finish = game.hunt.position.cloud.is_sure() and not targets_of(:lunge).is_empty()
+  choose(if can_finish { :lunge } else if move is :blow(_) { :curtain } else { :swim })
+  @cursor = none
+}
+
+pub fn start(level: LevelNumber) {
+  game.start(level)
+  choose(:swim)
+  @cursor = none
+}

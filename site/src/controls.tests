@@ -1,0 +1,93 @@
+// app.tests has a map of the Cove. In the Drop-off, the whale begins at (-1,2), and the haunts in
+// its row are (1,2) to (4,2), with the deep at (6,2).
+import test_tabs { css }
+import ./helpers { Player, settle }
+
+with test_tabs
+
+test "hovering previews a swim, and a click makes it without startling anything" {
+  player = Player(1, 0)
+  player.hover(Cell(2, 2))
+  expect player.reads(".forecast b") == ["11 near", "0 middling", "0 far"]
+  player.tab.hover("Call")
+  expect player.reads(".forecast b") == ["3 near", "8 middling", "0 far"]
+
+  player.pick(Cell(-1, 2))
+  expect player.turns_taken() == 1
+  expect player.reads(".forecast b") == ["0 near", "8 middling", "3 far"]
+  expect player.glowing_cells(Cell(-1, 2)) == player.sea.haunts.keys()
+}
+
+test "a move that's refused says why, and costs nothing" {
+  player = Player(1, 0)
+  player.pick(Cell(3, 2))
+  expect player.news() == "That's out of reach. You can go two steps, through water."
+  player.tab.click("Curtain ×0")
+  expect player.news() == "They're in one of 11 cells."
+  player.pick(Cell(2, 2))
+  expect player.news() == "You have no curtains left."
+  player.tab.click("Lunge")
+  player.pick(Cell(2, 2))
+  expect player.news() == "They'd slip away. Corner them against rock or a curtain first."
+  expect player.turns_taken() == 0
+}
+
+fn shows_curtain(player: Player) -> Bool {
+  settle()
+  player.color_between(Cell(3, 2), Cell(4, 1)).r > 130
+}
+
+test "a curtain takes no turn, and is drawn for the three turns that the page says" {
+  set_time_limit(120s)
+  player = Player(3, 7)
+  expect not shows_curtain(player)
+  player.tab.click("Curtain ×3")
+  player.pick(Cell(3, 2))
+  expect player.news() == "A curtain rises, and will stand for 3 turns. They're in one of 14 cells."
+  expect player.turns_taken() == 0 and player.tool() == "Curtain ×2"
+  for _ in 0..3 {
+    expect shows_curtain(player)
+    player.tab.click("Call")
+    expect player.reads(".forecast b") == ["0 near", "5 middling", "0 far"]
+  }
+
+  expect not shows_curtain(player)
+  player.tab.click("Call")
+  expect player.reads(".forecast b") == ["0 near", "0 middling", "5 far"]
+}
+
+test "a double click blows one curtain" {
+  player = Player(3, 7)
+  player.tab.click("Curtain ×3")
+  player.hover(Cell(1, 2))
+  player.tab.double_click(css("canvas"))
+  expect player.tool() == "Curtain ×2" and player.news().starts_with("A curtain rises")
+}
+
+test "a double click on Call stops short of a call that's risky" {
+  player = Player(3, 1)
+  player.tab.double_click("Call")
+  expect player.turns_taken() == 1
+}
+
+test "a finger previews with one tap, and moves with a second on the same cell" {
+  player = Player(1, 0)
+  player.tap(Cell(1, 2))
+  player.tap(Cell(2, 2))
+  expect player.turns_taken() == 0
+  expect player.reads(".forecast b") == ["11 near", "0 middling", "0 far"]
+  player.touch(Cell(2, 2))
+  player.tab.cancel_touch()
+  expect player.turns_taken() == 0
+  player.tap(Cell(2, 2))
+  expect player.turns_taken() == 1
+}
+
+test "starting over puts the tool away, and restores the curtains" {
+  player = Player(3, 7)
+  player.tab.click("Curtain ×3")
+  player.pick(Cell(3, 2))
+  player.tab.click("Start over")
+  expect player.tool() == "Swim" and player.tab.is_visible("Curtain ×3")
+  expect not shows_curtain(player)
+}

@@ -1,0 +1,42 @@
+// Curtains of bubbles.
+import browser
+import math { pi, tau }
+import ../rules/curtain { Curtain, curtain_turns }
+import ../rules/sea { Sea }
+import ./ink { Ink, Pen, scatter }
+import ./layout { Point, border_between }
+
+// A curtain thins as it ages, and wears the number of turns that it has left.
+pub fn draw_curtain(pen: Pen, sea: Sea, curtain: Curtain, turn: Int, time: F64) {
+  stretches = curtain.borders()
+    .filter(((inner, outer)) => sea.water.has(inner) or sea.water.has(outer))
+    .map(((inner, outer)) => border_between(inner, outer))
+  turns_left = curtain.turns_left(turn)
+
+  pen.begin_path()
+  for (start, end) in stretches {
+    pen.move_to(start.x, start.y)
+    pen.line_to(end.x, end.y)
+  }
+
+  ink.stroke(pen, Ink.bubble.at(0.18 * F64(turns_left) / F64(curtain_turns)), 18.0)
+  ink.stroke(pen, Ink.bubble.at(0.75), 3.5)
+  for (start, end) in stretches { draw_fizz(pen, start, end, 4 + 4 * turns_left, time) }
+
+  if stretches.map(((start, _)) => start).min_by(corner => corner.y) is some(top) {
+    ink.badge(pen, "{turns_left}", top, :bubble)
+  }
+}
+
+fn draw_fizz(pen: Pen, start: Point, end: Point, bubble_count: Int, time: F64) {
+  seed = ink.seed_of(start + end)
+  for bubble in 0..bubble_count {
+    life = (time * 0.7 + scatter(seed, bubble)).floor_mod(1.0)
+    drift = Point.polar(tau * scatter(seed + 1.0, bubble), 2.0 + 9.0 * life)
+    radius = 1.0 + 5.0 * life * scatter(seed + 2.0, bubble)
+    opacity = (life * pi).sin()
+    ink.circle(pen, start.toward(end, F64(bubble) / F64(bubble_count)) + drift, radius)
+    ink.fill(pen, Ink.bubble.at(0.25 * opacity))
+    ink.stroke(pen, Ink.silver.at(0.9 * opacity), 1.1)
+  }
+}
