@@ -10,6 +10,7 @@
   --far: rgb(134 150 255);
   --peril: rgb(255 88 104);
   --bubble: rgb(190 236 255);
+  --gold: rgb(255 226 150);
 
   --panel: #07141f;
   --line: #1b3345;
@@ -108,3 +109,13 @@ canvas.aimed { cursor: pointer }
 @media (hover: hover) {
   .for-touch { display: none }
 }
+
+/* The end of a hunt */
+
+.ending > footer { flex-wrap: wrap; gap: 0.5rem; padding-bottom: 0.5rem }
+.ending > footer button { flex: 1; min-height: 2.8rem }
+
+.replay { display: grid; grid-template-columns: auto 1fr; align-items: center; gap: 0.6rem }
+.replay h3 { grid-column: 1 / -1; margin: 0; font: italic 1.1rem var(--font-heading); color: var(--gold) }
+.replay input { width: 100%; accent-color: var(--gold) }
+.replay p { grid-column: 1 / -1; font-size: 0.85rem; color: var(--dim) }

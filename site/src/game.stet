@@ -1,9 +1,10 @@
-// The hunt that's being played.
+// The hunt that's being played, and its replay.
 import router
 import ./deal { Deal, LevelNumber }
 import ./picture/scene { Change }
+import ./rules/cell { Cell }
 import ./rules/levels { levels }
-import ./rules/position { Move, Refusal }
+import ./rules/position { Move }
 
 pub var deal = first_deal()
 pub var hunt = @deal.begin()
@@ -13,26 +14,57 @@ pub var hunt = @deal.begin()
 pub var change = Change.at_rest(@hunt.position)
 pub var changes = 0
 
+// How many moves into the hunt that change is. Only a replay takes this back.
+pub var shown_step = 0
+
 pub live level = levels[@deal.level - 1]
+pub live last_step = (@hunt.story()?.size else 1) - 1
+
+pub live shown_trail: List<Cell> = match @hunt.story() {
+  some(story) => story[..@shown_step + 1].map(step => step.school)
+  none => []
+}
 
 fn first_deal() -> Deal {
   Deal.from_query(router.query("level"), router.query("seed")) else Deal.at_random(1)
 }
 
 pub fn start(number: LevelNumber) {
+  replay.stop()
   @deal = Deal.at_random(number)
   @hunt = @deal.begin()
-  show(Change.at_rest(@hunt.position))
+  show(0, Change.at_rest(@hunt.position))
 }
 
 // Fails with a Refusal if the move isn't allowed.
 pub fn play(move: Move) {
   before = copy @hunt.position
   @hunt.play(move)
-  show(Change { before, move, after: @hunt.position })
+  show(@shown_step + 1, Change { before, move, after: @hunt.position })
 }
 
-fn show(take next: Change) {
+pub action replay() {
+  restart if running
+
+  for step in 0..=@last_step {
+    show_again(step)
+    await sleep(if @change.move == :call { 1700ms } else { 1s })
+  }
+}
+
+pub fn scrub_to(step: Int) {
+  replay.stop()
+  show_again(step)
+}
+
+fn show_again(step: Int) {
+  story = @hunt.story() else return
+  before = story[max(step - 1, 0)].position
+  show(step, Change { before, move: story[step].move, after: story[step].position })
+}
+
+fn show(step: Int, take next: Change) {
+  @shown_step = step
   @change = next
   @changes += 1
 }

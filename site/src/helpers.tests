@@ -66,3 +66,14 @@ pub fn Player.glowing_cells(self, whale: Cell) -> List<Cell> {
 pub fn Player.color_between(self, a: Cell, b: Cell) -> TestColor {
   @color_at(center_of(a).toward(center_of(b), 0.5))
 }
+
+// With seed 4, the Cove's school flees from (2,2) to (5,2), where it's caught on the sixth turn.
+pub fn Player.chase_east(self) {
+  @tab.click("Call")
+  @pick(Cell(2, 2))
+  @tab.click("Call")
+  @pick(Cell(3, 2))
+  @tab.click("Call")
+  @tab.click("Lunge")
+  @pick(Cell(5, 2))
+}

@@ -13,6 +13,8 @@ live showing = Scene {
   targets: controls.targets,
   cursor: controls.cursor,
   aim: controls.aim,
+  trail: game.shown_trail,
+  ending: if game.shown_step == game.last_step { game.hunt.outcome } else { none },
 }
 
 pub view Stage() {

@@ -2,6 +2,7 @@
 import ./controls { Tool }
 import ./rules/call { Echo }
 import ./rules/curtain { curtain_range, curtain_turns }
+import ./rules/hunt { Outcome }
 import ./rules/position { Move, Position, Refusal }
 
 pub table range_of(echo: Echo) -> Str {
@@ -49,4 +50,36 @@ pub table instructions(tool: Tool, has_targets: Bool) -> Text {
   :curtain | false => "Your bubbles are spent."
   :lunge   | true  => "Pick a ringed cell within two steps. You get only one lunge."
   :lunge   | false => "There's nothing to lunge at yet. You need a ringed, cornered cell within two steps."
+}
+
+pub table headline(outcome: Outcome) -> Str {
+  :caught        => "A mouthful of herring"
+  :missed        => "A mouthful of water"
+  :dived         => "Lost to the deep"
+  :out_of_breath => "Out of breath"
+}
+
+pub fn verdict(outcome: Outcome, position: Position) -> Text {
+  turns = position.turn.with_noun("turn", "turns")
+  size = position.cloud.cells.size
+  match outcome {
+    :caught if size == 1 => "You knew just where they were, and caught them in {turns}."
+    :caught => "You gambled on one cell of {size}, and caught them in {turns}."
+    :missed => "You gambled on one cell of {size}, and they were in another."
+    :dived => "Your last call drove them over the edge."
+    :out_of_breath => "After {turns}, you have to surface hungry."
+  }
+}
+
+// Describes one step of a replay.
+pub fn caption(move: Move?, position: Position) -> Text {
+  deed = match move {
+    none => "The hunt begins"
+    some(:call) => "Turn {position.turn}: you call"
+    some(:swim(_)) => "Turn {position.turn}: you swim"
+    some(:lunge(_)) => "Turn {position.turn}: you lunge"
+    some(:blow(_)) => "Turn {position.turn + 1}: you blow a curtain"
+  }
+
+  "{deed}. The cloud has {position.cloud.cells.size.with_noun("cell", "cells")}."
 }

@@ -24,7 +24,9 @@ pub fn draw_cloud(pen: Pen, cloud: Cloud, call: Call, time: F64) {
       ink.circle(pen, center_of(cell), 38.0)
       ink.stroke(pen, ink_of(call.echo_from(cell)).at(0.95), 3.5)
     } else {
-      draw_arrow(pen, center_of(cell), center_of(refuge), cloud.sea.deep.has(refuge))
+      (from, to) = (center_of(cell), center_of(refuge))
+      (size, color) = if cloud.sea.deep.has(refuge) { (1.6, Ink.danger) } else { (1.0, Ink.silver) }
+      ink.arrow(pen, from.toward(to, 0.5), (to - from).angle(), size, color)
     }
   }
 }
@@ -91,7 +93,7 @@ pub fn draw_ball(pen: Pen, center: Point, fish_count: Int, time: F64) {
   }
 }
 
-fn draw_fish(pen: Pen, at: Point, heading: F64) {
+pub fn draw_fish(pen: Pen, at: Point, heading: F64) {
   ink.placed(pen, at, heading, 1.0, () => {
     pen.begin_path()
     pen.move_to(9, 0)
@@ -99,15 +101,5 @@ fn draw_fish(pen: Pen, at: Point, heading: F64) {
     pen.line_to(-9, 2.8)
     pen.quadratic_curve_to(3, -6, 9, 0)
     pen.fill()
-  })
-}
-
-fn draw_arrow(pen: Pen, from: Point, to: Point, is_a_dive: Bool) {
-  (color, size) = if is_a_dive { (Ink.danger.at(1.0), 1.6) } else { (Ink.silver.at(0.85), 1.0) }
-  ink.placed(pen, from.toward(to, 0.5), (to - from).angle(), size, () => {
-    ink.path(pen, [Point { x: 3.0, y: -6.5 }, Point { x: 10.0 }, Point { x: 3.0, y: 6.5 }])
-    pen.move_to(-10, 0)
-    pen.line_to(10, 0)
-    ink.stroke(pen, color, 3.0)
   })
 }

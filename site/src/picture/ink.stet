@@ -15,6 +15,7 @@ pub table Ink | channels: Str {
   far         | "134 150 255"
   danger      | "255 88 104"
   bubble      | "190 236 255"
+  gold        | "255 226 150"
   silver      | "236 246 255"
 }
 
@@ -95,4 +96,13 @@ pub fn badge(pen: Pen, number: Str, center: Point, ink: Ink) {
   fill(pen, Ink.night.at(1.0))
   stroke(pen, ink.at(1.0), 2.5)
   write(pen, number, center + Point { y: 1.0 }, "bold 21px sans-serif", ink)
+}
+
+pub fn arrow(pen: Pen, center: Point, heading: F64, size: F64, ink: Ink) {
+  placed(pen, center, heading, size, () => {
+    path(pen, [Point { x: 3.0, y: -6.5 }, Point { x: 10.0 }, Point { x: 3.0, y: 6.5 }])
+    pen.move_to(-10, 0)
+    pen.line_to(10, 0)
+    stroke(pen, ink.at(1.0), 3.0)
+  })
 }

@@ -2,6 +2,7 @@
 import browser
 import ../rules/cell { Cell }
 import ../rules/cloud { Clue }
+import ../rules/hunt { Outcome }
 import ../rules/position { Move, Position }
 import ./bubbles
 import ./echo
@@ -10,6 +11,7 @@ import ./ink { Ink, Pen }
 import ./layout { Layout, Point, cell_radius, center_of }
 import ./scenery
 import ./timing { Timing }
+import ./trail
 import ./whale
 
 // A move, with the positions on each side of it. At the start of a hunt there's no move.
@@ -25,6 +27,10 @@ pub data Scene {
   cursor: Cell?,
   // The move that the player is thinking of. The cloud is drawn as it would then respond to a call.
   aim: Move?,
+  // Where the school really was at each step up to this one. It's empty until the hunt is over.
+  trail: List<Cell>,
+  // How the hunt ended, if it was this change that ended it.
+  ending: Outcome?,
 }
 
 // Where the whale wants to face, which is the way that it's swimming, and then toward the cloud.
@@ -32,6 +38,7 @@ pub fn Scene.whale_heading(self, timing: Timing) -> F64? {
   position = @change.after
   swim = center_of(position.whale) - center_of(@change.before.whale)
   if swim.length() > 0.0 and timing.swim() < 1.0 { return swim.angle() }
+  if @ending is not none { return none }
 
   var pull = Point {}
   for cell in position.cloud.cells { pull += center_of(cell) - center_of(position.whale) }
@@ -49,11 +56,12 @@ pub fn Scene.draw(self, pen: Pen, size: Point, heading: F64, timing: Timing) {
   pen.line_join = :round
 
   scenery.draw_sea(pen, sea, timing.time)
-  echo.draw_ranges(pen, sea, position.call_after(@aim))
+  if @ending is none { echo.draw_ranges(pen, sea, position.call_after(@aim)) }
   @draw_targets(pen)
   @draw_whale(pen, heading, timing)
   @draw_cloud(pen, timing)
   @draw_curtains(pen, timing)
+  @draw_truth(pen, timing)
   if @new_clue() is some(clue) { echo.draw_call(pen, clue, timing) }
 }
 
@@ -64,7 +72,7 @@ fn Scene.new_clue(self) -> read Clue? {
 fn Scene.draw_cloud(self, pen: Pen, timing: Timing) {
   if @new_clue() is some(clue) and timing.flight() < 1.0 {
     herring.draw_fright(pen, @change.before.cloud, clue, timing)
-  } else {
+  } else if @ending is none {
     herring.draw_cloud(pen, @change.after.cloud, @change.after.call_after(@aim), timing.time)
   }
 }
@@ -114,4 +122,20 @@ fn Scene.draw_curtains(self, pen: Pen, timing: Timing) {
   }
 
   pen.global_alpha = 1.0
+}
+
+fn Scene.draw_truth(self, pen: Pen, timing: Timing) {
+  school = @trail.last() else return
+  if @ending == :caught and timing.swim() > 0.7 {
+    trail.draw_catch(pen, center_of(school), timing)
+  } else {
+    previous = @trail[max(@trail.size - 2, 0)]
+    trail.draw_school(
+      pen,
+      center_of(previous).toward(center_of(school), timing.flight()),
+      timing.time,
+    )
+  }
+
+  trail.draw_trail(pen, @trail, if @ending is none { 1.0 } else { timing.between(1.0, 2.6) })
 }

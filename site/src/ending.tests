@@ -1,0 +1,78 @@
+import test_tabs { wait }
+import ./helpers { Player, settle }
+import ./rules/cell { Cell }
+
+with test_tabs
+
+fn is_gold(player: Player, a: Cell, b: Cell) -> Bool {
+  color = player.color_between(a, b)
+  color.r > 240 and 130 < color.b < 170
+}
+
+test "a catch shows the school's real trail" {
+  player = Player(1, 4)
+  player.chase_east()
+  expect player.reads("h2") == ["The Cove A mouthful of herring"]
+  expect player.reads("hgroup p") == ["You gambled on one cell of 3, and caught them in 6 turns."]
+  settle()
+  expect [1, 2, 3, 4].map(n => is_gold(player, Cell(n, 2), Cell(n + 1, 2)))
+    == [false, true, true, true]
+}
+
+test "until it's over, two hunts that have sounded alike look alike" {
+  var looks = List<(Text, List<Cell>, Bool)>()
+  for seed in [1, 4] {
+    player = Player(1, seed)
+    player.tab.click("Call")
+    cloud = player.glowing_cells(Cell(0, 2))
+    looks.push((player.reads("main").join(""), cloud, is_gold(player, Cell(2, 2), Cell(3, 2))))
+    player.tab.close()
+  }
+
+  expect looks[0] == looks[1]
+}
+
+test "the same moves miss a school that began somewhere else" {
+  player = Player(1, 1)
+  player.chase_east()
+  expect player.reads("hgroup p") == ["You gambled on one cell of 3, and they were in another."]
+}
+
+test "a hunt ends when the school dives, and the sea then takes no more moves" {
+  player = Player(3, 1)
+  player.tab.click("Call")
+  player.tab.click("Call")
+  player.pick(Cell(0, 2))
+  expect player.reads("h2") == ["The Drop-off Lost to the deep"]
+  expect player.reads(".replay p") == ["Turn 2: you call. The cloud has 5 cells."]
+}
+
+test "a hunt ends when the breath runs out" {
+  player = Player(1, 4)
+  for _ in 0..13 { player.tab.click("Call") }
+  expect player.reads(".breath span") == ["Breath for 1 turn", "13 taken, par 9"]
+  player.tab.click("Call")
+  expect player.reads("hgroup p") == ["After 14 turns, you have to surface hungry."]
+}
+
+test "the replay runs from the start, and the slider takes over from it" {
+  player = Player(1, 4)
+  player.chase_east()
+  player.tab.click("Replay the hunt")
+  expect player.reads(".replay p") == ["The hunt begins. The cloud has 11 cells."]
+  wait(1100ms)
+  expect player.reads(".replay p") == ["Turn 1: you call. The cloud has 3 cells."]
+  player.tab.type("Move", "2")
+  settle()
+  expect player.reads(".replay p") == ["Turn 2: you swim. The cloud has 3 cells."]
+  expect is_gold(player, Cell(2, 2), Cell(3, 2)) and not is_gold(player, Cell(3, 2), Cell(4, 2))
+}
+
+test "hunting again in the middle of a replay starts clean" {
+  player = Player(1, 4)
+  player.chase_east()
+  player.tab.click("Replay the hunt")
+  player.tab.click("Hunt again")
+  expect player.glowing_cells(Cell(0, 2)) == player.sea.haunts.keys()
+  expect player.turns_taken() == 0 and player.news() == "They're in one of 11 cells."
+}
