@@ -73,7 +73,7 @@ canvas.aimed { cursor: pointer }
 
 /* This has room for its longest message, so that the buttons below it stay put. */
 .news { display: grid; align-items: center; min-height: 3lh; font: 1.15rem / 1.3 var(--font-heading) }
-.news.refused { color: var(--near) }
+.news.notice { color: var(--gold) }
 
 .call-box { display: grid; gap: 0.6rem }
 .call { min-height: 3.2rem; border: 0; font-size: 1.15rem; background: var(--bubble); color: var(--night) }

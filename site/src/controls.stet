@@ -17,8 +17,15 @@ fn Tool.move_at(self, cell: Cell) -> Move {
 pub var tool = Tool.swim
 pub var cursor: Cell? = none
 
-// Why the last thing that the player tried wasn't allowed.
-pub var refusal: Refusal? = none
+// A reply to the player, which stands in for the news of the hunt until they do something else.
+pub type Notice = refused(Refusal) | hint(Move) | no_hint
+
+pub var notice: Notice? = none
+
+pub live hinted_cell: Cell? = match @notice {
+  some(:hint(:swim(cell) | :blow(cell) | :lunge(cell))) => cell
+  else => none
+}
 
 // The cells that the tool can be used on.
 pub live targets = targets_of(@tool)
@@ -37,7 +44,7 @@ pub fn targets_of(choice: Tool) -> List<Cell> {
 
 pub fn choose(choice: Tool) {
   @tool = choice
-  @refusal = none
+  @notice = none
 }
 
 pub fn point_at(cell: Cell?) { @cursor = cell }
@@ -48,13 +55,13 @@ pub fn use_tool_on(cell: Cell) { attempt(@tool.move_at(cell)) }
 pub fn tap(cell: Cell) {
   is_first = @cursor != cell
   @cursor = cell
-  @refusal = none
+  if @notice is some(:refused(_)) { @notice = none }
   if not (is_first and @targets.has(cell)) { use_tool_on(cell) }
 }
 
 pub fn attempt(move: Move) {
   game.play(move) catch reason {
-    @refusal = reason
+    @notice = :refused(reason)
     return
   }
 
@@ -63,6 +70,18 @@ pub fn attempt(move: Move) {
   can_finish = game.hunt.position.cloud.is_sure() and not targets_of(:lunge).is_empty()
   choose(if can_finish { :lunge } else if move is :blow(_) { :curtain } else { :swim })
   @cursor = none
+}
+
+// A hint puts the right tool in the player's hand, and leaves the move to them.
+pub fn ask_for_hint() {
+  advice = game.ask_old_whale()
+  @notice = if advice is some(move) { :hint(move) } else { :no_hint }
+  @cursor = none
+  @tool = match advice {
+    some(:blow(_)) => :curtain
+    some(:lunge(_)) => :lunge
+    else => :swim
+  }
 }
 
 pub fn start(level: LevelNumber) {

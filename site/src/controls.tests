@@ -91,3 +91,23 @@ test "starting over puts the tool away, and restores the curtains" {
   expect player.tool() == "Swim" and player.tab.is_visible("Curtain ×3")
   expect not shows_curtain(player)
 }
+
+test "a hint picks the tool and marks the cell" {
+  player = Player(1, 1)
+  player.tab.click("Hint")
+  expect player.news() == "The old whale would call from here."
+  player.corner_in_the_north()
+  player.tab.click("Swim")
+  player.tab.click("Hint")
+  expect player.news() == "The old whale would lunge at the marked cell."
+  expect player.tool() == "Lunge"
+  settle()
+  expect player.color_between(Cell(3, 0), Cell(4, 0)).r > 240
+}
+
+test "the lunge is put in hand once it's certain" {
+  player = Player(1, 1)
+  player.corner_in_the_north()
+  expect player.news() == "The echo was near. You know just where they are."
+  expect player.tool() == "Lunge"
+}

@@ -4,10 +4,12 @@ import ./deal { Deal, LevelNumber }
 import ./picture/scene { Change }
 import ./rules/cell { Cell }
 import ./rules/levels { levels }
+import ./rules/old_whale
 import ./rules/position { Move }
 
 pub var deal = first_deal()
 pub var hunt = @deal.begin()
+pub var has_had_hint = false
 
 // The change that the picture shows. `changes` counts them, so that it can tell when there's
 // another.
@@ -33,6 +35,7 @@ pub fn start(number: LevelNumber) {
   replay.stop()
   @deal = Deal.at_random(number)
   @hunt = @deal.begin()
+  @has_had_hint = false
   show(0, Change.at_rest(@hunt.position))
 }
 
@@ -41,6 +44,12 @@ pub fn play(move: Move) {
   before = copy @hunt.position
   @hunt.play(move)
   show(@shown_step + 1, Change { before, move, after: @hunt.position })
+}
+
+pub fn ask_old_whale() -> Move? {
+  advice = old_whale.advise(@hunt.position)
+  if advice is not none { @has_had_hint = true }
+  advice
 }
 
 pub action replay() {

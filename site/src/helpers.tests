@@ -77,3 +77,10 @@ pub fn Player.chase_east(self) {
   @tab.click("Lunge")
   @pick(Cell(5, 2))
 }
+
+// With seed 1, the Cove's school is then known to be at (3,0), cornered and in reach.
+pub fn Player.corner_in_the_north(self) {
+  @tab.click("Call")
+  @pick(Cell(1, 1))
+  @tab.click("Call")
+}

@@ -7,8 +7,10 @@ import ./words
 
 live position = game.hunt.position
 
-live news = match controls.refusal {
-  some(refusal) => words.explain(refusal)
+live news = match controls.notice {
+  some(:refused(refusal)) => words.explain(refusal)
+  some(:hint(move)) => "The old whale would {words.advice(move)}."
+  some(:no_hint) => "The old whale sees no way from here. Play on, or start over."
   none => words.report(game.change.move, @position)
 }
 
@@ -19,10 +21,13 @@ pub view Panel() {
       <p>{game.level.introduction}</p>
     </hgroup>
     <Breath/>
-    <p class="news" class.refused={controls.refusal is not none} role="status">{@news}</p>
+    <p class="news" class.notice={controls.notice is not none} role="status">{@news}</p>
     <CallBox/>
     <Tools/>
     <footer>
+      <button class="ghost" on.click={controls.ask_for_hint()}>
+        <Icon name={icons.lightbulb}/>"Hint"
+      </button>
       <button class="ghost" on.click={controls.start(game.deal.level)}>
         <Icon name={icons.rotate_ccw}/>"Start over"
       </button>

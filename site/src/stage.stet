@@ -12,6 +12,7 @@ live showing = Scene {
   change: game.change,
   targets: controls.targets,
   cursor: controls.cursor,
+  hint: controls.hinted_cell,
   aim: controls.aim,
   trail: game.shown_trail,
   ending: if game.shown_step == game.last_step { game.hunt.outcome } else { none },

@@ -52,6 +52,13 @@ pub table instructions(tool: Tool, has_targets: Bool) -> Text {
   :lunge   | false => "There's nothing to lunge at yet. You need a ringed, cornered cell within two steps."
 }
 
+pub table advice(move: Move) -> Str {
+  :call     => "call from here"
+  :swim(_)  => "swim to the marked cell"
+  :blow(_)  => "blow a curtain at the marked cell"
+  :lunge(_) => "lunge at the marked cell"
+}
+
 pub table headline(outcome: Outcome) -> Str {
   :caught        => "A mouthful of herring"
   :missed        => "A mouthful of water"

@@ -25,6 +25,7 @@ pub data Scene {
   change: Change,
   targets: List<Cell>,
   cursor: Cell?,
+  hint: Cell?,
   // The move that the player is thinking of. The cloud is drawn as it would then respond to a call.
   aim: Move?,
   // Where the school really was at each step up to this one. It's empty until the hunt is over.
@@ -62,6 +63,7 @@ pub fn Scene.draw(self, pen: Pen, size: Point, heading: F64, timing: Timing) {
   @draw_cloud(pen, timing)
   @draw_curtains(pen, timing)
   @draw_truth(pen, timing)
+  if @hint is some(cell) { draw_hint(pen, center_of(cell), timing.time) }
   if @new_clue() is some(clue) { echo.draw_call(pen, clue, timing) }
 }
 
@@ -138,4 +140,11 @@ fn Scene.draw_truth(self, pen: Pen, timing: Timing) {
   }
 
   trail.draw_trail(pen, @trail, if @ending is none { 1.0 } else { timing.between(1.0, 2.6) })
+}
+
+fn draw_hint(pen: Pen, center: Point, time: F64) {
+  ink.hexagon(pen, center, cell_radius)
+  ink.stroke(pen, Ink.gold.at(0.25), 18.0 + 6.0 * (time * 3.0).sin())
+  ink.stroke(pen, Ink.gold.at(1.0), 5.0)
+  ink.write(pen, "here", center, "italic 28px Georgia, serif", :gold)
 }
