@@ -21,6 +21,9 @@
 
 body { background: var(--panel) }
 
+button:where(:not(.ghost, .primary)) { border: 1px solid var(--line); background: transparent }
+button:where(:not(.primary, .call):hover) { background: #0c2233 }
+
 .game {
   display: grid;
   grid-template: "sea header" auto "sea panel" minmax(0, 1fr) / minmax(0, 1fr) 24rem;
@@ -97,13 +100,10 @@ canvas.aimed { cursor: pointer }
   gap: 0.3rem;
   height: auto;
   padding: 0.7rem 0.25rem;
-  border: 1px solid var(--line);
-  background: transparent;
 }
 
 .tools button svg { width: 1.35rem; height: 1.35rem }
 .tools button.idle { color: #6d8799 }
-.tools button:hover { background: #0c2233 }
 .tools button[aria-pressed="true"] { border-color: var(--bubble); background: #12324a }
 
 @media (hover: hover) {
@@ -112,10 +112,35 @@ canvas.aimed { cursor: pointer }
 
 /* The end of a hunt */
 
-.ending > footer { flex-wrap: wrap; gap: 0.5rem; padding-bottom: 0.5rem }
-.ending > footer button { flex: 1; min-height: 2.8rem }
+.ending { gap: 1.6rem }
+.onward { display: flex; gap: 0.5rem }
+.onward button { flex: 1; min-height: 3rem; font-size: 1rem }
+
+.feats { display: grid; gap: 0.6rem; margin: 0; padding: 0; list-style: none }
+.feats li { display: flex; align-items: center; gap: 0.7rem; margin: 0 }
+.feats li:not(:has(.won)) { color: var(--dim) }
+.feats svg { width: 1.6rem; height: 1.6rem }
+
+.star { display: inline-flex; color: #4a6678 }
+.star.won { color: var(--gold) }
+.star.won svg { fill: currentColor }
 
 .replay { display: grid; grid-template-columns: auto 1fr; align-items: center; gap: 0.6rem }
 .replay h3 { grid-column: 1 / -1; margin: 0; font: italic 1.1rem var(--font-heading); color: var(--gold) }
-.replay input { width: 100%; accent-color: var(--gold) }
+.replay input { width: 100% }
 .replay p { grid-column: 1 / -1; font-size: 0.85rem; color: var(--dim) }
+
+/* Dialogs */
+
+dialog { width: min(42rem, 100vw - 1rem); max-width: none; border: 1px solid var(--line); background: var(--panel) }
+dialog header { display: flex; align-items: center; justify-content: space-between }
+dialog h2 { margin: 0; font: 1.6rem var(--font-heading) }
+
+.grounds { display: grid; grid-template-columns: repeat(3, minmax(0, 1fr)); gap: 0.5rem }
+.grounds button { flex-direction: column; gap: 0.2rem; height: auto; padding: 0.5rem 0.25rem; white-space: normal }
+.grounds button[aria-current="true"] { border-color: var(--bubble) }
+
+.thumbnail { width: 100%; max-width: 9rem; height: auto; fill: #14394f }
+.thumbnail .haunt { fill: var(--middling) }
+.thumbnail .deep { fill: #6b2431 }
+.thumbnail .whale { fill: white }

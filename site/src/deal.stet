@@ -13,6 +13,8 @@ pub fn Deal.from_query(level: Str?, seed: Str?) -> Deal? {
   Deal { level: try LevelNumber.of(try level?.to_int()), seed: try seed?.to_int() }
 }
 
+pub fn Deal.query(self) -> Text { "?level={@level}&seed={@seed}" }
+
 pub fn Deal.begin(self) -> Hunt {
   level = levels[@level - 1]
   level.begin(level.sea.haunts.key_at(@seed.floor_mod(level.sea.haunts.size)))

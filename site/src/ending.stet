@@ -1,6 +1,10 @@
-// What's beside the sea once a hunt is over: how it ended, and its replay.
+// What's beside the sea once a hunt is over: how it ended, its stars and its replay.
+import browser
 import icons { Icon }
+import widgets/toasts
+import ./chart { Star }
 import ./controls
+import ./deal { LevelNumber }
 import ./game
 import ./rules/hunt { Outcome }
 import ./words
@@ -11,11 +15,43 @@ pub view Ending(outcome: Outcome) {
       <h2><small>{game.level.name}</small> " {words.headline(outcome)}"</h2>
       <p>{words.verdict(outcome, game.hunt.position)}</p>
     </hgroup>
+    <ul class="feats">
+      <li><Star is_won={game.stars_won >= 1}/>"Catch the school"</li>
+      <li><Star is_won={game.stars_won >= 2}/>"Be sure before you lunge"</li>
+      <li>
+        <Star is_won={game.stars_won >= 3}/>"Do both within {game.level.par} turns, with no hint"
+      </li>
+    </ul>
     <Replay/>
+    <Onward is_won={outcome == :caught}/>
     <footer>
-      <button class="primary" on.click={controls.start(game.deal.level)}>"Hunt again"</button>
+      <button class="ghost" on.click={await copy_link()}>
+        <Icon name={icons.link}/>"Challenge a friend to this school"
+      </button>
     </footer>
   </section>
+}
+
+view Onward(is_won: Bool) {
+  live next = if is_won { LevelNumber.of(game.deal.level + 1) } else { none }
+
+  <div class="onward">
+    <button class.primary={@next is none} on.click={controls.start(game.deal.level)}>
+      "Hunt again"
+    </button>
+    if @next is some(next) {
+      <button class="primary" on.click={controls.start(next)}>"Next hunt"</button>
+    }
+  </div>
+}
+
+fn copy_link() {
+  link = window.location.origin + window.location.pathname + game.deal.query()
+  if await Clipboard.write(link) {
+    toasts.show("The link is copied.", kind: :success)
+  } else {
+    toasts.show("Send them this link: {link}", duration: 0s)
+  }
 }
 
 view Replay() {

@@ -2,10 +2,12 @@
 import router
 import ./deal { Deal, LevelNumber }
 import ./picture/scene { Change }
+import ./progress
 import ./rules/cell { Cell }
 import ./rules/levels { levels }
 import ./rules/old_whale
 import ./rules/position { Move }
+import ./rules/stars { stars_for }
 
 pub var deal = first_deal()
 pub var hunt = @deal.begin()
@@ -20,6 +22,7 @@ pub var changes = 0
 pub var shown_step = 0
 
 pub live level = levels[@deal.level - 1]
+pub live stars_won = stars_for(@hunt, @level.par, @has_had_hint)
 pub live last_step = (@hunt.story()?.size else 1) - 1
 
 pub live shown_trail: List<Cell> = match @hunt.story() {
@@ -28,10 +31,14 @@ pub live shown_trail: List<Cell> = match @hunt.story() {
 }
 
 fn first_deal() -> Deal {
-  Deal.from_query(router.query("level"), router.query("seed")) else Deal.at_random(1)
+  Deal.from_query(router.query("level"), router.query("seed"))
+    else Deal.at_random(progress.first_level_to_win())
 }
 
 pub fn start(number: LevelNumber) {
+  // A link's hunt is left behind, so a reload shouldn't go back to it.
+  if router.query("seed") is not none { router.replace("/") }
+
   replay.stop()
   @deal = Deal.at_random(number)
   @hunt = @deal.begin()
@@ -44,6 +51,7 @@ pub fn play(move: Move) {
   before = copy @hunt.position
   @hunt.play(move)
   show(@shown_step + 1, Change { before, move, after: @hunt.position })
+  progress.record(@level, @stars_won)
 }
 
 pub fn ask_old_whale() -> Move? {

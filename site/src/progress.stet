@@ -1,0 +1,24 @@
+// The stars that the player has won, which the browser keeps.
+import json { Json }
+import storage
+import ./deal { LevelNumber }
+import ./rules/level { Level }
+import ./rules/levels { levels }
+import ./rules/stars { Stars }
+
+data Progress { best_by_name: Map<Text, Stars> = Map() }
+Progress is Json
+
+live saved = storage.slot("herring-progress", Progress {})
+
+pub fn best(level: Level) -> Stars { @saved.value.best_by_name.get(level.name) else 0 }
+
+pub fn record(level: Level, won: Stars) {
+  if won == 0 { return }
+  name = level.name
+  @saved.change(it => it.best_by_name[name] = max(won, it.best_by_name.get(name) else 0))
+}
+
+pub fn first_level_to_win() -> LevelNumber {
+  (levels.find_where(level => best(level) == 0) else 0) + 1
+}

@@ -1,0 +1,78 @@
+import test_tabs { css }
+import ./helpers { Player }
+import ./rules/cell { Cell }
+
+with test_tabs
+
+fn win_for_sure(player: Player) {
+  player.corner_in_the_north()
+  player.pick(Cell(3, 0))
+}
+
+fn stars_shown(player: Player) -> Int { player.tab.count(css(".feats .won")) }
+
+test "a level keeps its best stars, and the next visit opens the first level that has none" {
+  player = Player(1, 1)
+  win_for_sure(player)
+  expect player.reads("hgroup p") == ["You knew just where they were, and caught them in 4 turns."]
+  expect stars_shown(player) == 3
+
+  player.tab.visit("/?level=1&seed=4")
+  player.chase_east()
+  expect stars_shown(player) == 1
+
+  player.tab.visit("/")
+  expect player.reads("h2") == ["Hunt 2 First Bubbles"]
+  player.tab.click("Hunts")
+  expect player.tab.is_visible("The Cove, 3 stars")
+  expect player.tab.count(css(".grounds .won")) == 3
+}
+
+test "a hint costs the third star" {
+  player = Player(1, 1)
+  player.tab.click("Hint")
+  win_for_sure(player)
+  expect stars_shown(player) == 2
+}
+
+test "the third star is won on par, and lost one turn over it" {
+  (wasted, stars) = each((5, 3), (6, 2))
+  player = Player(1, 1)
+  player.corner_in_the_north()
+  for _ in 0..wasted { player.tab.click("Call") }
+  player.pick(Cell(3, 0))
+  expect stars_shown(player) == stars
+}
+
+test "a win leads to the next level, and the chart to any" {
+  player = Player(1, 1)
+  win_for_sure(player)
+  player.tab.click("Next hunt")
+  expect player.reads("h2") == ["Hunt 2 First Bubbles"] and player.tab.address() == "/"
+  player.tab.click("Hunts")
+  player.tab.click("Black Sound, 0 stars")
+  expect player.reads("h2") == ["Hunt 8 Black Sound"]
+  expect player.news() == "They're in one of 60 cells."
+}
+
+test "closing the chart leaves the hunt as it was" {
+  player = Player(1, 1)
+  player.tab.click("Call")
+  player.tab.click("Hunts")
+  player.tab.press("escape")
+  expect player.reads("h2") == ["Hunt 1 The Cove"] and player.turns_taken() == 1
+}
+
+test "a challenge links to the same school" {
+  player = Player(1, 12)
+  win_for_sure(player)
+  player.tab.click("Challenge a friend to this school")
+  expect player.tab.copied() is some(link) and link.ends_with("/?level=1&seed=12")
+}
+
+test "saved stars that can't be read count as none" {
+  player = Player(1, 1)
+  player.tab.store(:local, "herring-progress", `{"best_by_name":{"The Cove":7}}`)
+  player.tab.visit("/")
+  expect player.reads("h2") == ["Hunt 1 The Cove"]
+}

@@ -1,0 +1,14 @@
+// How well a hunt went, from no stars to three.
+import ./hunt { Hunt }
+
+pub type Stars = Int where 0 <= it <= 3
+
+pub fn stars_for(hunt: Hunt, par: Int, has_had_hint: Bool) -> Stars {
+  // Luck and hints can't earn what skill does.
+  claim if not hunt.position.cloud.is_sure() { result <= 1 }
+  claim if has_had_hint { result <= 2 }
+
+  if hunt.outcome != :caught { return 0 }
+  if not hunt.position.cloud.is_sure() { return 1 }
+  if hunt.position.turn > par or has_had_hint { 2 } else { 3 }
+}
