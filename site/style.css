@@ -42,6 +42,7 @@ button:where(:not(.primary, .call):hover) { background: #0c2233 }
 h1 { flex: 1; margin: 0; font-size: 1.4rem; font-style: italic; font-weight: 400; color: var(--bubble) }
 
 canvas { grid-area: sea; width: 100%; height: 100%; background: var(--night); touch-action: manipulation }
+canvas:focus-visible { outline: 1px solid #52768c; outline-offset: -1px }
 canvas.aimed { cursor: pointer }
 
 /* The panel */

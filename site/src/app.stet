@@ -4,13 +4,14 @@ import widgets/toasts
 import ./chart { Chart }
 import ./ending { Ending }
 import ./game
+import ./keyboard
 import ./panel { Panel }
 import ./stage { Stage }
 
 var shows_chart = false
 
 view Page() {
-  <main class="dark game">
+  <main class="dark game" on.keydown={keyboard.press(event)}>
     <Header/>
     <Stage/>
     if game.hunt.outcome is some(outcome) { <Ending outcome={outcome}/> } else { <Panel/> }

@@ -21,13 +21,16 @@ live showing = Scene {
 pub view Stage() {
   <canvas
     id="sea"
-    role="img"
-    aria-label="The sea"
+    role="application"
+    tabindex="0"
+    aria-label="The sea. The arrow keys aim, and Enter picks a cell."
     class.aimed={controls.aim is not none}
     on.mount={await animate(element)}
     on.pointermove={if not event.touch { controls.point_at(cell_under(event)) }}
     on.pointerleave={if not event.touch { controls.point_at(none) }}
     on.click={click(event)}
+    on.keydown.enter={controls.use_tool_on_cursor()}
+    on.keydown.space.prevent={controls.use_tool_on_cursor()}
   ></canvas>
 }
 

@@ -1,0 +1,39 @@
+import test_tabs
+import ./helpers { Player }
+
+with test_tabs
+
+test "a whole hunt can be played by keys, and its replay stepped through" {
+  player = Player(1, 1)
+  for key in ["c", "up", "enter", "c", "s", "l", "up", "right", "right", "right", "space"] {
+    player.tab.press(key)
+  }
+
+  expect player.reads("hgroup p") == ["You knew just where they were, and caught them in 4 turns."]
+  player.tab.press_in("Move", "left")
+  expect player.reads(".replay p") == ["Turn 3: you call. The cloud has 1 cell."]
+}
+
+test "holding the key down makes only one call" {
+  player = Player(1, 1)
+  player.tab.key_down("c")
+  player.tab.key_repeat("c")
+  player.tab.key_up("c")
+  expect player.turns_taken() == 1
+}
+
+test "after a click on Call, an arrow and Enter swim and don't call again" {
+  player = Player(1, 1)
+  player.tab.click("Call")
+  player.tab.press("right")
+  player.tab.press("enter")
+  expect player.turns_taken() == 2 and player.news() == "They're in one of 3 cells."
+}
+
+test "there are keys for the curtain and the hint" {
+  player = Player(1, 1)
+  player.tab.press("b")
+  expect player.tool() == "Curtain ×0"
+  player.tab.press("h")
+  expect player.news() == "The old whale would call from here."
+}
