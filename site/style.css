@@ -39,6 +39,8 @@ button:where(:not(.primary, .call):hover) { background: #0c2233 }
   border-bottom: 1px solid var(--line);
 }
 
+.game > header button { padding-inline: 0.5rem }
+
 h1 { flex: 1; margin: 0; font-size: 1.4rem; font-style: italic; font-weight: 400; color: var(--bubble) }
 
 canvas { grid-area: sea; width: 100%; height: 100%; background: var(--night); touch-action: manipulation }
@@ -111,6 +113,10 @@ canvas.aimed { cursor: pointer }
   .for-touch { display: none }
 }
 
+.legend { display: grid; gap: 0.3rem; margin: 0; padding: 0.9rem 0 0; border-top: 1px solid var(--line) }
+.legend li { display: flex; align-items: center; gap: 0.6rem; margin: 0; font-size: 0.85rem; color: var(--dim) }
+.legend svg { color: var(--middling) }
+
 /* The end of a hunt */
 
 .ending { gap: 1.6rem }
@@ -145,3 +151,9 @@ dialog h2 { margin: 0; font: 1.6rem var(--font-heading) }
 .thumbnail .haunt { fill: var(--middling) }
 .thumbnail .deep { fill: #6b2431 }
 .thumbnail .whale { fill: white }
+
+.rules { display: grid; grid-template-columns: repeat(auto-fit, minmax(15rem, 1fr)); gap: 1.1rem 1.6rem }
+.rules > div { display: block }
+.rules dt { display: flex; align-items: center; gap: 0.5rem; font: 1.15rem var(--font-heading); color: var(--bubble) }
+.rules dd { margin: 0.25rem 0 0; color: var(--dim) }
+.rules .deep { color: var(--peril) }

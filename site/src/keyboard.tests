@@ -37,3 +37,13 @@ test "there are keys for the curtain and the hint" {
   player.tab.press("h")
   expect player.news() == "The old whale would call from here."
 }
+
+test "keys do nothing behind the rules, and work again once they're closed" {
+  player = Player(1, 1)
+  player.tab.click("Rules")
+  expect player.reads("dialog h2") == ["How to hunt"]
+  player.tab.press("c")
+  player.tab.click("Close")
+  player.tab.press("c")
+  expect player.turns_taken() == 1
+}

@@ -2,6 +2,7 @@
 import icons { Icon }
 import ./controls { Tool }
 import ./game
+import ./help
 import ./rules/call { Echo }
 import ./words
 
@@ -24,6 +25,7 @@ pub view Panel() {
     <p class="news" class.notice={controls.notice is not none} role="status">{@news}</p>
     <CallBox/>
     <Tools/>
+    <help.Legend/>
     <footer>
       <button class="ghost" on.click={controls.ask_for_hint()}>
         <Icon name={icons.lightbulb}/>"Hint"
