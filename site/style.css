@@ -109,10 +109,6 @@ canvas.aimed { cursor: pointer }
 .tools button.idle { color: #6d8799 }
 .tools button[aria-pressed="true"] { border-color: var(--bubble); background: #12324a }
 
-@media (hover: hover) {
-  .for-touch { display: none }
-}
-
 .legend { display: grid; gap: 0.3rem; margin: 0; padding: 0.9rem 0 0; border-top: 1px solid var(--line) }
 .legend li { display: flex; align-items: center; gap: 0.6rem; margin: 0; font-size: 0.85rem; color: var(--dim) }
 .legend svg { color: var(--middling) }
@@ -157,3 +153,34 @@ dialog h2 { margin: 0; font: 1.6rem var(--font-heading) }
 .rules dt { display: flex; align-items: center; gap: 0.5rem; font: 1.15rem var(--font-heading); color: var(--bubble) }
 .rules dd { margin: 0.25rem 0 0; color: var(--dim) }
 .rules .deep { color: var(--peril) }
+
+/* On a phone, the moves come straight under the sea, and the reading matter goes below them. */
+@media (max-width: 900px) and (orientation: portrait), (max-width: 600px) {
+  .game {
+    grid-template: "header" auto "sea" min(92vw, 52svh) "panel" 1fr / minmax(0, 1fr);
+    height: auto;
+    min-height: 100dvh;
+  }
+
+  .game > header { padding: 0.2rem 0.4rem 0.2rem 1rem }
+  h1 { font-size: 1.15rem }
+  .panel { gap: 0.6rem; padding: 0.75rem 1rem }
+  .panel:not(.ending) hgroup, .legend { order: 1 }
+  .ending { gap: 0.8rem }
+  .feats { grid-template-columns: 3fr 4fr 5fr; font-size: 0.75rem; line-height: 1.2 }
+  .feats li { gap: 0.35rem }
+  .replay { row-gap: 0.2rem }
+  .news { min-height: 2lh; font-size: 1.05rem }
+  .call-box { gap: 0.3rem }
+  .tools button { flex-direction: row }
+}
+
+/* On a phone that's turned sideways, the sea keeps most of the width. */
+@media (max-height: 500px) and (min-width: 601px) {
+  .game { grid-template-columns: minmax(0, 1fr) 21rem }
+  .game > header { padding-block: 0 }
+  h1 { font-size: 1rem }
+  .panel { gap: 0.4rem; padding-top: 0.5rem }
+  .panel:not(.ending) hgroup, .legend { order: 1 }
+  .news { min-height: 2lh; font-size: 1rem }
+}

@@ -15,7 +15,7 @@ with test_tabs
 test "the first screen counts the cloud's cells by their echoes" {
   player = Player(1, 0)
   expect player.reads("h2") == ["Hunt 1 The Cove"]
-  expect player.news() == "They're in one of 11 cells."
+  expect player.news() == helpers.opening(11)
   expect player.reads(".forecast b") == ["3 near", "8 middling", "0 far"]
   expect player.reads(".breath span") == ["Breath for 14 turns", "0 taken, par 9"]
   expect player.glowing_cells(Cell(0, 2)) == player.sea.haunts.keys()
@@ -51,14 +51,25 @@ test "a call that could lose the school has a warning and a red arrow" {
   expect arrow.r > 240 and arrow.g < 110
 }
 
+test "the warning counts the cells at risk" {
+  expect Player(7, 0).reads(".peril") == ["1 cell would flee into the deep."]
+}
+
 test "starting over brings back the whole cloud and a full breath" {
   player = Player(1, 4)
   player.tab.click("Call")
   player.tab.click("Start over")
-  expect player.news() == "They're in one of 11 cells."
+  expect player.news() == helpers.opening(11)
   expect player.reads(".breath span") == ["Breath for 14 turns", "0 taken, par 9"]
 }
 
 test "a link to a level that doesn't exist opens the first" {
   expect open_tab("/?level=99&seed=1").texts(css("h2")) == ["Hunt 1 The Cove"]
+}
+
+test "on a phone, the sea and every move are on the first screen" {
+  player = Player(9, 0, width: 375, height: 700)
+  expect not player.tab.overflows_horizontally(css("html"))
+  lunge = player.tab.bounding_box("Lunge")
+  expect lunge.y + lunge.height <= 700.0
 }

@@ -18,7 +18,7 @@ pub var tool = Tool.swim
 pub var cursor: Cell? = none
 
 // A reply to the player, which stands in for the news of the hunt until they do something else.
-pub type Notice = refused(Refusal) | hint(Move) | no_hint
+pub type Notice = refused(Refusal) | hint(Move) | no_hint | tap_again
 
 pub var notice: Notice? = none
 
@@ -57,10 +57,9 @@ pub fn use_tool_on_cursor() {
 
 // A finger can't hover, so its first tap shows what a move would do, and its second makes it.
 pub fn tap(cell: Cell) {
-  is_first = @cursor != cell
+  is_preview = @cursor != cell and @targets.has(cell)
   @cursor = cell
-  if @notice is some(:refused(_)) { @notice = none }
-  if not (is_first and @targets.has(cell)) { use_tool_on(cell) }
+  if is_preview { @notice = :tap_again } else { use_tool_on(cell) }
 }
 
 pub fn attempt(move: Move) {

@@ -23,7 +23,7 @@ test "a move that's refused says why, and costs nothing" {
   player.pick(Cell(3, 2))
   expect player.news() == "That's out of reach. You can go two steps, through water."
   player.tab.click("Curtain ×0")
-  expect player.news() == "They're in one of 11 cells."
+  expect player.news() == helpers.opening(11)
   player.pick(Cell(2, 2))
   expect player.news() == "You have no curtains left."
   player.tab.click("Lunge")
@@ -76,6 +76,7 @@ test "a finger previews with one tap, and moves with a second on the same cell" 
   player.tap(Cell(2, 2))
   expect player.turns_taken() == 0
   expect player.reads(".forecast b") == ["11 near", "0 middling", "0 far"]
+  expect player.news() == "This is only a preview. Tap the same cell again to do it."
   player.touch(Cell(2, 2))
   player.tab.cancel_touch()
   expect player.turns_taken() == 0

@@ -74,5 +74,5 @@ test "hunting again in the middle of a replay starts clean" {
   player.tab.click("Replay the hunt")
   player.tab.click("Hunt again")
   expect player.glowing_cells(Cell(0, 2)) == player.sea.haunts.keys()
-  expect player.turns_taken() == 0 and player.news() == "They're in one of 11 cells."
+  expect player.turns_taken() == 0 and player.news() == helpers.opening(11)
 }

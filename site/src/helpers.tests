@@ -84,3 +84,7 @@ pub fn Player.corner_in_the_north(self) {
   @pick(Cell(1, 1))
   @tab.click("Call")
 }
+
+pub fn opening(cells: Int) -> Text {
+  "The school hides in one of {cells} glowing cells. Call to find out which."
+}

@@ -12,6 +12,7 @@ live news = match controls.notice {
   some(:refused(refusal)) => words.explain(refusal)
   some(:hint(move)) => "The old whale would {words.advice(move)}."
   some(:no_hint) => "The old whale sees no way from here. Play on, or start over."
+  some(:tap_again) => "This is only a preview. Tap the same cell again to do it."
   none => words.report(game.change.move, @position)
 }
 
@@ -82,10 +83,7 @@ view Tools() {
       <Icon name={icons.bubbles}/>"Curtain ×{@position.curtains_left}"
     </ToolButton>
     <ToolButton tool={:lunge}><Icon name={icons.fish}/>"Lunge"</ToolButton>
-    <p>
-      {words.instructions(controls.tool, not controls.targets.is_empty())}
-      <span class="for-touch">" Tap once to preview, and again to do it."</span>
-    </p>
+    <p>{words.instructions(controls.tool, not controls.targets.is_empty())}</p>
   </div>
 }
 

@@ -52,7 +52,7 @@ test "a win leads to the next level, and the chart to any" {
   player.tab.click("Hunts")
   player.tab.click("Black Sound, 0 stars")
   expect player.reads("h2") == ["Hunt 8 Black Sound"]
-  expect player.news() == "They're in one of 60 cells."
+  expect player.news() == helpers.opening(60)
 }
 
 test "closing the chart leaves the hunt as it was" {

@@ -13,14 +13,15 @@ pub table range_of(echo: Echo) -> Str {
 
 // What a move did, given the position that it led to.
 pub fn report(move: Move?, position: Position) -> Text {
+  size = position.cloud.cells.size
   news = match move {
+    none => return "The school hides in one of {size} glowing cells. Call to find out which."
     some(:call) if position.cloud.clues.last() is some(clue) =>
       "The echo was {clue.answer.echo.name}. "
     some(:blow(_)) => "A curtain rises, and will stand for {curtain_turns} turns. "
     else => ""
   }
 
-  size = position.cloud.cells.size
   news + if size == 1 { "You know just where they are." } else { "They're in one of {size} cells." }
 }
 
@@ -28,7 +29,7 @@ pub fn dive_warning(position: Position) -> Text? {
   diving = position.cloud.count_diving(position.next_call())
   if diving == 0 { return none }
   if diving == position.cloud.cells.size { return "A call now will lose them to the deep." }
-  "From {diving.with_noun("cell", "cells")}, a call now would lose them to the deep."
+  "{diving.with_noun("cell", "cells")} would flee into the deep."
 }
 
 pub table explain(refusal: Refusal) -> Text {

@@ -1,12 +1,12 @@
-// The levels, in the order that they are offered. `Sea.from_map` explains the maps.
+// The levels, in the order that they're offered. `Sea.from_map` explains the maps.
 import ./level { Level }
 import ./sea { Sea }
 
 pub const levels: List<Level> = [
   Level {
     name: "The Cove",
-    introduction: "The herring are in one of the glowing cells. Call to narrow them down and "
-      + "drive them against the rocks, then swim close and lunge.",
+    introduction: "You're a humpback, hunting in water too dark to see through. Drive the "
+      + "herring against the rocks, then swim close and lunge.",
     curtains: 0,
     par: 9,
     sea: Sea.from_map("""
