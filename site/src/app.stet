@@ -1,4 +1,5 @@
 // Herring in the Dark is a pursuit puzzle, in which a humpback hunts a school that it can't see.
+import icons { Icon }
 import widgets/toasts
 import ./chart { Chart }
 import ./ending { Ending }
@@ -6,6 +7,7 @@ import ./game
 import ./help { Help }
 import ./keyboard
 import ./panel { Panel }
+import ./sound
 import ./stage { Stage }
 
 var shows_chart = false
@@ -27,5 +29,12 @@ view Header() {
     <h1>"Herring in the Dark"</h1>
     <button class="ghost" on.click={@shows_chart = true}>"Hunts"</button>
     <button class="ghost" on.click={@shows_help = true}>"Rules"</button>
+    <button
+      class="ghost"
+      aria-label={if sound.is_on { "Mute" } else { "Unmute" }}
+      on.click={sound.toggle()}
+    >
+      <Icon name={if sound.is_on { icons.volume_2 } else { icons.volume_x }}/>
+    </button>
   </header>
 }

@@ -73,3 +73,10 @@ test "on a phone, the sea and every move are on the first screen" {
   lunge = player.tab.bounding_box("Lunge")
   expect lunge.y + lunge.height <= 700.0
 }
+
+test "the page stays muted after a reload" {
+  player = Player(1, 0)
+  player.tab.click("Mute")
+  player.tab.reload()
+  expect player.tab.is_visible("Unmute")
+}

@@ -3,6 +3,7 @@ import ./deal { LevelNumber }
 import ./game
 import ./rules/cell { Cell }
 import ./rules/position { Move, Refusal }
+import ./sound
 
 pub type Tool = swim | curtain | lunge
 
@@ -67,6 +68,8 @@ pub fn attempt(move: Move) {
     @notice = :refused(reason)
     return
   }
+
+  sound.play(move, game.hunt)
 
   // After a curtain the tool stays as it is, or the pointer would at once preview a swim, and hide
   // what the curtain has done.
