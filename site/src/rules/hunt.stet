@@ -25,6 +25,8 @@ pub type Hunt {
 
 pub fn Hunt.new(sea: Sea, school: Cell, breath: Int, curtains: Int) -> Hunt {
   require sea.haunts.has(school) and breath > 0
+  claim result.school == school and result.position.cloud.clues.is_empty()
+  claim result.steps.size == 1 and result.steps[0].school == school
 
   position = Position { cloud: Cloud(sea), whale: sea.whale_start, curtains_left: curtains, breath }
   Hunt { position, outcome: none, school, steps: [Step { move: none, position, school }] }
@@ -69,6 +71,15 @@ pub fn Hunt.play(edit self, move: Move) {
   claim if succeeds and move is :blow(cell) { @position.curtains.has(before.curtain_behind(cell)) }
   claim every curtain in before.curtains {
     @position.curtains.has(curtain) == (@position.turn < curtain.blown_on + curtain_turns)
+  }
+
+  claim every curtain in @position.curtains {
+    before.curtains.has(curtain) or move == :blow(curtain.middle)
+  }
+
+  // Each move adds the school's real cell to the trail, and the rest of the trail stays as it was.
+  claim if succeeds {
+    @steps.map(step => step.school) == (old @steps).map(step => step.school) + [@school]
   }
 
   // A swim or a curtain does just what its preview showed.
