@@ -5,7 +5,7 @@
 //    (-1,2) (0,2)  (1,2)  [2,2]  [3,2]  [4,2]  (5,2)
 //        (-1,3) (0,3)  [1,3]  [2,3]  [3,3]
 //            (-1,4) (0,4)  [1,4]
-import test_tabs { css, open_tab }
+import test_tabs { css, open_tab, wait }
 import ./helpers { Player, settle }
 import ./picture/layout { Point, center_of }
 import ./rules/cell { Cell }
@@ -79,4 +79,19 @@ test "the page stays muted after a reload" {
   player.tab.click("Mute")
   player.tab.reload()
   expect player.tab.is_visible("Unmute")
+}
+
+test "with reduced motion, a call's result is drawn at once" {
+  player = Player(1, 4)
+  player.tab.set_reduced_motion(true)
+  player.tab.set_frame_rate(10)
+  wait(1s)
+  player.tab.click("Call")
+  wait(200ms)
+  expect player.color_between(Cell(3, 2), Cell(4, 2)).r > 180
+}
+
+test "clicking about at random breaks nothing" {
+  set_time_limit(180s)
+  Player(3, 7, width: 700, height: 480).tab.run_random_steps(40)
 }

@@ -52,10 +52,6 @@ pub fn point_at(cell: Cell?) { @cursor = cell }
 
 pub fn use_tool_on(cell: Cell) { attempt(@tool.move_at(cell)) }
 
-pub fn use_tool_on_cursor() {
-  if @cursor is some(cell) { use_tool_on(cell) }
-}
-
 // A finger can't hover, so its first tap shows what a move would do, and its second makes it.
 pub fn tap(cell: Cell) {
   is_preview = @cursor != cell and @targets.has(cell)

@@ -21,7 +21,7 @@ live showing = Scene {
 pub view Stage() {
   <canvas
     id="sea"
-    role="application"
+    role="button"
     tabindex="0"
     aria-label="The sea. The arrow keys aim, and Enter picks a cell."
     class.aimed={controls.aim is not none}
@@ -29,8 +29,7 @@ pub view Stage() {
     on.pointermove={if not event.touch { controls.point_at(cell_under(event)) }}
     on.pointerleave={if not event.touch { controls.point_at(none) }}
     on.click={click(event)}
-    on.keydown.enter={controls.use_tool_on_cursor()}
-    on.keydown.space.prevent={controls.use_tool_on_cursor()}
+    on.keydown={press(event)}
   ></canvas>
 }
 
@@ -45,6 +44,12 @@ fn click(event: PointerEvent) {
   } else if event.click_count <= 1 {
     controls.use_tool_on(cell_under(event))
   }
+}
+
+fn press(event: KeyEvent) {
+  if event.key is not "Enter" | " " { return }
+  event.prevent_default()
+  if controls.cursor is some(cell) { controls.use_tool_on(cell) }
 }
 
 // For people who've asked for less motion, nothing sways and every move is already over.
