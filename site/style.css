@@ -154,6 +154,11 @@ dialog h2 { margin: 0; font: 1.6rem var(--font-heading) }
 .rules dd { margin: 0.25rem 0 0; color: var(--dim) }
 .rules .deep { color: var(--peril) }
 
+/* In a short window, it's the legend that scrolls out of sight, and not the buttons. */
+@media (max-height: 760px) {
+  .legend { order: 1 }
+}
+
 /* On a phone, the moves come straight under the sea, and the reading matter goes below them. */
 @media (max-width: 900px) and (orientation: portrait), (max-width: 600px) {
   .game {

@@ -95,3 +95,8 @@ test "clicking about at random breaks nothing" {
   set_time_limit(180s)
   Player(3, 7, width: 700, height: 480).tab.run_random_steps(40)
 }
+
+test "in a short window, the hint is still in view" {
+  hint = Player(7, 0, width: 1366, height: 660).tab.bounding_box("Hint")
+  expect hint.y + hint.height <= 660.0
+}
