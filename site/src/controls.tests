@@ -2,6 +2,8 @@
 // its row are (1,2) to (4,2), with the deep at (6,2).
 import test_tabs { css }
 import ./helpers { Player, settle }
+import ./picture/layout { Point, center_of }
+import ./rules/call { Echo }
 
 with test_tabs
 
@@ -111,4 +113,20 @@ test "the lunge is put in hand once it's certain" {
   player.corner_in_the_north()
   expect player.news() == "The echo was near. You know just where they are."
   expect player.tool() == "Lunge"
+}
+
+// Near is mostly red, middling is mostly green, and far is mostly blue.
+fn tint_of(player: Player, cell: Cell) -> Echo {
+  color = player.color_at(center_of(cell) - Point { y: 35.0 })
+  if color.r > color.b - 10 { :near } else if color.g > color.b - 20 { :middling } else { :far }
+}
+
+test "each cell has the color of the echo that it would give after the previewed swim" {
+  player = Player(1, 0)
+  row = [Cell(2, 2), Cell(3, 2), Cell(4, 2)]
+  settle()
+  expect row.map(cell => tint_of(player, cell)) == [:near, :middling, :middling]
+  player.hover(Cell(-1, 2))
+  settle()
+  expect row.map(cell => tint_of(player, cell)) == [:middling, :middling, :far]
 }

@@ -1,6 +1,7 @@
 import test_tabs { css }
 import ./helpers { Player }
 import ./rules/cell { Cell }
+import ./rules/old_whale
 
 with test_tabs
 
@@ -75,4 +76,36 @@ test "saved stars that can't be read count as none" {
   player.tab.store(:local, "herring-progress", `{"best_by_name":{"The Cove":7}}`)
   player.tab.visit("/")
   expect player.reads("h2") == ["Hunt 1 The Cove"]
+}
+
+test "starting over forgets a hint, and the new school can be caught by its echoes alone" {
+  set_time_limit(120s)
+  player = Player(9, 0, width: 700, height: 480)
+  player.tab.click("Hint")
+  player.tab.click("Start over")
+
+  // The test doesn't know the new school, so it keeps every hunt that fits what the page has said.
+  var hunts = player.sea.haunts.map(haunt => levels[8].begin(haunt))
+  while hunts[0].outcome is none and old_whale.advise(hunts[0].position) is some(move) {
+    for edit hunt in hunts { hunt.play(move) }
+    player.tab.press(match move {
+      :call => "c"
+      :swim(_) => "s"
+      :blow(_) => "b"
+      :lunge(_) => "l"
+    })
+
+    if move is :swim(cell) | :blow(cell) | :lunge(cell) {
+      player.pick(cell)
+    } else {
+      news = player.news()
+      hunts.retain(
+        hunt => hunt.position.cloud.clues.last() is some(clue)
+          and news.contains(clue.answer.echo.name)
+      )
+    }
+  }
+
+  expect stars_shown(player) == 3
+  expect player.reads(".onward button") == ["Hunt again"]
 }
