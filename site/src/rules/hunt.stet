@@ -1,4 +1,5 @@
 // One hunt, from the first call to the lunge. Only this file knows where the school is.
+import ./call { Call }
 import ./cell { Cell }
 import ./cloud { Cloud, Clue }
 import ./curtain { curtain_turns }
@@ -55,7 +56,7 @@ pub fn Hunt.play(edit self, move: Move) {
   // The cloud's clues are the calls that were made, with the answers that the school really gave.
   claim identical(@position.cloud.sea, before.cloud.sea)
   claim if succeeds and move == :call {
-    call = before.next_call()
+    call = Call { whale: before.whale, curtains: before.curtains }
     clue = Clue { call, answer: call.answer_from(before.cloud.sea, old @school) }
     @position.cloud.clues == before.cloud.clues + [clue]
       and @school == call.startle(before.cloud.sea, old @school)

@@ -5,7 +5,7 @@ pub type Stars = Int where 0 <= it <= 3
 
 pub fn stars_for(hunt: Hunt, par: Int, has_had_hint: Bool) -> Stars {
   // Luck and hints can't earn what skill does.
-  claim if not hunt.position.cloud.is_sure() { result <= 1 }
+  claim if hunt.position.cloud.cells.size > 1 { result <= 1 }
   claim if has_had_hint { result <= 2 }
 
   if hunt.outcome != :caught { return 0 }
