@@ -1,21 +1,23 @@
 import ./hunt { Hunt }
 import ./old_whale
 
-// Has the old whale finish some hunts that all look alike so far. She's asked once for all of them,
-// and they're split up whenever an echo tells them apart.
+// Has the old whale finish some hunts. She's asked once for all of those that look alike.
 fn finish_all(take hunts: List<Hunt>) -> List<Hunt> {
-  if hunts[0].outcome is not none { return hunts }
-  move = old_whale.advise(hunts[0].position) else return hunts
-  for edit hunt in hunts { hunt.play(move) }
-
   var finished = List<Hunt>()
   while not hunts.is_empty() {
     position = copy hunts[0].position
-    finished.append(finish_all(hunts.filter(hunt => hunt.position == position)))
+    finished.append(finish_alike(hunts.filter(hunt => hunt.position == position)))
     hunts.retain(hunt => hunt.position != position)
   }
 
   finished
+}
+
+fn finish_alike(take hunts: List<Hunt>) -> List<Hunt> {
+  if hunts[0].outcome is not none { return hunts }
+  move = old_whale.advise(hunts[0].position) else return hunts
+  for edit hunt in hunts { hunt.play(move) }
+  finish_all(hunts)
 }
 
 test "wherever the school begins, it can be caught for sure within par" {
@@ -25,6 +27,18 @@ test "wherever the school begins, it can be caught for sure within par" {
   expect hunts.size == level.sea.haunts.size
   expect hunts.all(hunt => hunt.outcome == :caught and hunt.position.cloud.is_sure())
   expect hunts.map(hunt => hunt.position.turn).max() == level.par
+}
+
+test "after an opening call in the Narrows or the Skerries, her hints lead to a sure catch" {
+  set_time_limit(120s)
+  (number, schools) = each((5, 18), (7, 24))
+  level = levels[number - 1]
+  var called = level.sea.haunts.map(haunt => level.begin(haunt))
+  for edit hunt in called { hunt.play(:call) }
+
+  hunts = finish_all(called.filter(hunt => hunt.outcome is none))
+  expect hunts.size == schools
+  expect hunts.count(hunt => hunt.outcome == :caught and hunt.position.cloud.is_sure()) == schools
 }
 
 test "no two levels share a name, which their stars are saved under" {
