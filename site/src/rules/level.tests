@@ -1,6 +1,7 @@
 // Random hunts on every level, compared with a second version of the rules. That one is written
 // differently on purpose: it measures in the plane, and it keeps a countdown on each border.
 import random
+import ./helpers { random_move }
 import ./levels { levels }
 import ./position { Move }
 
@@ -59,14 +60,6 @@ fn Model.blow(edit self, middle: Cell) {
     for b in a.neighbors() {
       if steps(@whale, b) > steps(@whale, a) { @borders.push(Border { a, b, turns: 3 }) }
     }
-  }
-}
-
-fn random_move(edit rng: random.Rng, whale: Cell) -> Move {
-  match rng.below(4) {
-    0 => :swim(rng.choice(whale.within(2)) else whale)
-    1 => :blow(rng.choice(whale.within(4)) else whale)
-    else => :call
   }
 }
 

@@ -1,4 +1,7 @@
+import random
+import ./helpers { wander }
 import ./hunt { Hunt }
+import ./levels { levels }
 
 // Her moves, when the school begins in the map's first haunt.
 fn her_moves(map: Str, breath: Int, curtains: Int) -> List<Move> {
@@ -31,4 +34,59 @@ test "she fences off the deep before she calls" {
 test "on her last breath she gambles, if she can reach anything" {
   expect her_moves("W o o", 1, 0) == [:lunge(Cell(2, 0))]
   expect her_moves("W . . o o", 1, 0).is_empty()
+}
+
+// Where each of these moves leads, leaving out those that are refused.
+fn after_each(hunt: Hunt, moves: [Move]) -> List<Hunt> {
+  moves.filter_map(move => {
+    var next = copy hunt
+    next.play(move) catch _ { return none }
+    next
+  })
+}
+
+fn risk(hunt: Hunt) -> Int { hunt.position.cloud.count_diving(hunt.position.next_call()) }
+
+// Whether a plain player could make a call from here that's safe and changes the cloud. While it's
+// risky, they blow whichever curtain saves the most cells.
+fn can_call_here(hunt: Hunt) -> Bool {
+  if risk(hunt) == 0 {
+    return after_each(hunt, [:call])[0].position.cloud.cells != hunt.position.cloud.cells
+  }
+
+  fenced = after_each(hunt, hunt.position.cloud.sea.water.map(cell => Move.blow(cell)))
+  fenced.min_by(risk) is some(best) and risk(best) < risk(hunt) and can_call_here(best)
+}
+
+// Whether they could swim straight to some cell and do that, with breath left for a lunge.
+fn can_call_somewhere(hunt: Hunt) -> Bool {
+  var waiting = Deque<Hunt>(), seen = Set<Cell>()
+  waiting.push_back(hunt)
+  while waiting.pop_front() is some(here) {
+    whale = here.position.whale
+    if seen.has(whale) or here.position.turns_left() < 2 { continue }
+    if can_call_here(here) { return true }
+    seen.add(whale)
+    swims = whale.within(2).filter(cell => not seen.has(cell)).map(cell => Move.swim(cell))
+    for next in after_each(here, swims) { waiting.push_back(next) }
+  }
+
+  false
+}
+
+test "she neither gambles nor gives up while a safe call could still be made" (seed: u32) {
+  set_time_limit(300s)
+  var rng = random.new(seed)
+  for level in levels.filter(level => not level.sea.deep.is_empty()) {
+    start = wander(edit rng, level, 1 + rng.below(5))
+    var hunt = copy start
+    while hunt.outcome is none and advise(hunt.position) is some(move) {
+      hunt.play(move)
+      if move == :call { break }
+    }
+
+    has_called = hunt.position.cloud.clues.size > start.position.cloud.clues.size
+    is_sure_catch = hunt.outcome == :caught and hunt.position.cloud.is_sure()
+    expect has_called or is_sure_catch or not can_call_somewhere(start)
+  }
 }

@@ -1,0 +1,27 @@
+// Random play, for the tests that draw their own hunts.
+import random
+import ./cell { Cell }
+import ./hunt { Hunt }
+import ./level { Level }
+import ./position { Move }
+
+pub fn random_move(edit rng: random.Rng, whale: Cell) -> Move {
+  match rng.below(4) {
+    0 => :swim(rng.choice(whale.within(2)) else whale)
+    1 => :blow(rng.choice(whale.within(4)) else whale)
+    else => :call
+  }
+}
+
+// A hunt that's still going on after some random moves. A move is skipped if it's refused, or if it
+// would end the hunt.
+pub fn wander(edit rng: random.Rng, level: Level, tries: Int) -> Hunt {
+  var hunt = level.begin(level.sea.haunts.key_at(rng.below(level.sea.haunts.size)))
+  for _ in 0..tries {
+    var next = copy hunt
+    next.play(random_move(edit rng, hunt.position.whale)) catch _ { continue }
+    if next.outcome is none { hunt = next }
+  }
+
+  hunt
+}
