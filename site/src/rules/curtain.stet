@@ -8,7 +8,7 @@ pub const curtain_turns = 3
 pub const curtain_range = 4
 
 // How many cells a curtain spreads to each side of its middle.
-const spread = 2
+pub const curtain_spread = 2
 
 // A curtain is an arc round `center`, where the whale was. It runs along the far side of `middle`,
 // and of the cells to each side. Blown right beside the whale, it closes into a ring.
@@ -21,7 +21,7 @@ pub fn Curtain.separates(self, a: Cell, b: Cell) -> Bool { @holds_in(a, b) or @h
 
 fn Curtain.holds_in(self, inner: Cell, outer: Cell) -> Bool {
   radius = @center.steps_to(@middle)
-  @middle.steps_to(inner) <= spread
+  @middle.steps_to(inner) <= curtain_spread
     and @center.steps_to(inner) == radius
     and @center.steps_to(outer) == radius + 1
 }
@@ -29,7 +29,7 @@ fn Curtain.holds_in(self, inner: Cell, outer: Cell) -> Bool {
 // Each border that the curtain stands on, as the cell inside it and the cell outside.
 pub fn Curtain.borders(self) -> List<(Cell, Cell)> {
   var borders = List<(Cell, Cell)>()
-  for inner in @middle.within(spread) {
+  for inner in @middle.within(curtain_spread) {
     for outer in inner.neighbors() {
       if @holds_in(inner, outer) { borders.push((inner, outer)) }
     }

@@ -2,7 +2,8 @@
 // plays well, but she looks only a little way ahead, so she can be beaten.
 import ./call { Answer, Call, Echo }
 import ./cell { Cell }
-import ./curtain { Curtain, curtain_range }
+import ./cloud { Cloud }
+import ./curtain { Curtain, curtain_range, curtain_spread }
 import ./position { Move, Position }
 import ./sea { Sea }
 
@@ -72,14 +73,28 @@ fn first_move_of_strike(position: Position, stations: [Station]) -> Move? {
   none
 }
 
-// Begins the most promising plan of this shape: swim to a station, perhaps blow a curtain, and
-// call.
+// How she uses curtains before a call. To herd, she blows at most one, wherever it helps most. To
+// fence, she blows up to so many, each to keep some cell from the deep.
+type Tactic = herd | fence(curtains: Int)
+
+// Curtains are few, so she builds a fence only if she has to, and makes it as short as she can.
 fn first_move_of_search(position: Position, stations: [Station]) -> Move? {
+  if first_move_of_plan(position, stations, :herd) is some(move) { return move }
+  for curtains in 1..=position.curtains_left {
+    if first_move_of_plan(position, stations, :fence(curtains)) is some(move) { return move }
+  }
+
+  none
+}
+
+// Begins the most promising plan of this shape: swim to a station, blow any curtains that the
+// tactic calls for, and call.
+fn first_move_of_plan(position: Position, stations: [Station], tactic: Tactic) -> Move? {
   var best: Move? = none, fewest_turns = F64.infinity()
   for station in stations {
     has_breath_to_call_and_lunge = station.swims + 2 <= position.turns_left()
     if not has_breath_to_call_and_lunge or F64(station.swims + 1) >= fewest_turns { break }
-    for (move, turns) in choices_at(position, station) {
+    for (move, turns) in choices_at(position, station, tactic) {
       if F64(station.swims) + turns < fewest_turns {
         best = station.first_swim else move
         fewest_turns = F64(station.swims) + turns
@@ -91,30 +106,66 @@ fn first_move_of_search(position: Position, stations: [Station]) -> Move? {
 }
 
 // What she could do on reaching a station, each with the turns that she'd then expect to need.
-fn choices_at(position: Position, station: Station) -> List<(Move, F64)> {
+fn choices_at(position: Position, station: Station, tactic: Tactic) -> List<(Move, F64)> {
   (sea, cells) = (position.cloud.sea, position.cloud.cells)
   turn = position.turn + station.swims
   call = call_from(position, station)
-  var outlook = Outlook {
-    steps: sea.swimming_steps(station.cell),
-    curtains_left: position.curtains_left,
+  pens = match tactic {
+    :herd => herding_pens(position.cloud, call, turn)
+    :fence(curtains) => fences(position.cloud, call, turn, curtains)
   }
 
-  var choices: List<(Move, F64)> = [
-    (:call, outlook.after_calling(sea, call, turn, cells, foresight)),
-  ]
-  if outlook.curtains_left == 0 { return choices }
-
-  outlook.curtains_left -= 1
-  for middle in station.cell.within(curtain_range) {
-    if not sea.water.has(middle) or not cells.any(cell => cell.steps_to(middle) <= 1) { continue }
-    curtain = Curtain { center: station.cell, middle, blown_on: turn }
-    penned = Call { ..call, curtains: (copy call.curtains) + [curtain] }
-    turns = outlook.after_calling(sea, penned, turn, cells, foresight)
-    choices.push((:blow(middle), worth_of_a_curtain + turns))
+  var outlook = Outlook { steps: sea.swimming_steps(station.cell), curtains_left: 0 }
+  var choices = List<(Move, F64)>()
+  for pen in pens {
+    if pen.size > position.curtains_left { continue }
+    outlook.curtains_left = position.curtains_left - pen.size
+    turns = outlook.after_calling(sea, penned(call, pen), turn, cells, foresight)
+    move = if pen.first() is some(curtain) { Move.blow(curtain.middle) } else { Move.call }
+    choices.push((move, worth_of_a_curtain * F64(pen.size) + turns))
   }
 
   choices
+}
+
+// The curtains that she'd blow just before a call, in order. There may be none.
+type Pen = List<Curtain>
+
+fn penned(call: Call, pen: [Curtain]) -> Call {
+  Call { ..call, curtains: (copy call.curtains) + pen }
+}
+
+// The curtains that a whale could blow behind these cells.
+fn curtains_behind(sea: Sea, whale: Cell, turn: Int, middles: [Cell]) -> List<Curtain> {
+  middles
+    .filter(middle => sea.water.has(middle) and whale.steps_to(middle) <= curtain_range)
+    .map(middle => Curtain { center: whale, middle, blown_on: turn })
+}
+
+fn herding_pens(cloud: Cloud, call: Call, turn: Int) -> List<Pen> {
+  var pens: List<Pen> = [[]]
+  for curtain in curtains_behind(cloud.sea, call.whale, turn, call.whale.within(curtain_range)) {
+    if cloud.cells.any(cell => cell.steps_to(curtain.middle) <= 1) { pens.push([curtain]) }
+  }
+
+  pens
+}
+
+// The ways to make a call safe with at most this many curtains. One of them has to hold the first
+// cell that would dive, so there are only a few to try.
+fn fences(cloud: Cloud, call: Call, turn: Int, curtains: Int) -> List<Pen> {
+  (sea, cells) = (cloud.sea, cloud.cells.keys())
+  diver = cells.first_where(cell => call.answer_from(sea, cell).has_dived) else return [[]]
+  if curtains == 0 { return [] }
+
+  var pens = List<Pen>()
+  for curtain in curtains_behind(sea, call.whale, turn, diver.within(curtain_spread)) {
+    safer = penned(call, [curtain])
+    if not safer.corners(sea, diver) { continue }
+    for rest in fences(cloud, safer, turn, curtains - 1) { pens.push([curtain] + rest) }
+  }
+
+  pens
 }
 
 // How far each cell is from a station, and how many curtains she'd have left for the lunge.

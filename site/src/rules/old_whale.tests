@@ -31,6 +31,10 @@ test "she fences off the deep before she calls" {
   expect her_moves("W . o o o ~", 9, 2)[..2] is [:blow(_), :call]
 }
 
+test "with the deep on both sides, she fences off each" {
+  expect her_moves("~ o . W . . o ~", 9, 2)[..3] == [:blow(Cell(1, 0)), :blow(Cell(6, 0)), :call]
+}
+
 test "on her last breath she gambles, if she can reach anything" {
   expect her_moves("W o o", 1, 0) == [:lunge(Cell(2, 0))]
   expect her_moves("W . . o o", 1, 0).is_empty()
