@@ -108,6 +108,15 @@ test "a hint picks the tool and marks the cell" {
   expect player.color_between(Cell(3, 0), Cell(4, 0)).r > 240
 }
 
+test "a hint that's a guess says so" {
+  set_time_limit(120s)
+  player = Player(1, 0)
+  for swim in 1..=13 { player.pick(Cell(swim % 2, 2)) }
+  player.tab.click("Hint")
+  expect player.news()
+    == "The old whale would lunge at the marked cell. It's a guess, at one cell of 11."
+}
+
 test "the lunge is put in hand once it's certain" {
   player = Player(1, 1)
   player.corner_in_the_north()
