@@ -2,6 +2,7 @@
 import ./deal { LevelNumber }
 import ./game
 import ./rules/cell { Cell }
+import ./rules/old_whale { Advice }
 import ./rules/position { Move, Refusal }
 import ./sound
 
@@ -19,12 +20,12 @@ pub var tool = Tool.swim
 pub var cursor: Cell? = none
 
 // A reply to the player, which stands in for the news of the hunt until they do something else.
-pub type Notice = refused(Refusal) | hint(Move) | no_hint | tap_again
+pub type Notice = refused(Refusal) | hint(Advice) | no_hint | tap_again
 
 pub var notice: Notice? = none
 
 pub live hinted_cell: Cell? = match @notice {
-  some(:hint(:swim(cell) | :blow(cell) | :lunge(cell))) => cell
+  some(:hint(Advice { move: :swim(cell) | :blow(cell) | :lunge(cell), .. })) => cell
   else => none
 }
 
@@ -77,9 +78,9 @@ pub fn attempt(move: Move) {
 // A hint puts the right tool in the player's hand, and leaves the move to them.
 pub fn ask_for_hint() {
   advice = game.ask_old_whale()
-  @notice = if advice is some(move) { :hint(move) } else { :no_hint }
+  @notice = if advice is some(given) { :hint(given) } else { :no_hint }
   @cursor = none
-  @tool = match advice {
+  @tool = match advice?.move {
     some(:blow(_)) => :curtain
     some(:lunge(_)) => :lunge
     else => :swim

@@ -5,7 +5,7 @@ import ./picture/scene { Change }
 import ./progress
 import ./rules/cell { Cell }
 import ./rules/levels { levels }
-import ./rules/old_whale
+import ./rules/old_whale { Advice }
 import ./rules/position { Move }
 import ./rules/stars { stars_for }
 
@@ -54,7 +54,7 @@ pub fn play(move: Move) {
   progress.record(@level, @stars_won)
 }
 
-pub fn ask_old_whale() -> Move? {
+pub fn ask_old_whale() -> Advice? {
   advice = old_whale.advise(@hunt.position)
   if advice is not none { @has_had_hint = true }
   advice

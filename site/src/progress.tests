@@ -1,7 +1,7 @@
 import test_tabs { css }
 import ./helpers { Player }
 import ./rules/cell { Cell }
-import ./rules/old_whale
+import ./rules/old_whale { Advice }
 
 with test_tabs
 
@@ -86,7 +86,8 @@ test "starting over forgets a hint, and the new school can be caught by its echo
 
   // The test doesn't know the new school, so it keeps every hunt that fits what the page has said.
   var hunts = player.sea.haunts.map(haunt => levels[8].begin(haunt))
-  while hunts[0].outcome is none and old_whale.advise(hunts[0].position) is some(move) {
+  while hunts[0].outcome is none
+      and old_whale.advise(hunts[0].position) is some(Advice { move, .. }) {
     for edit hunt in hunts { hunt.play(move) }
     player.tab.press(match move {
       :call => "c"

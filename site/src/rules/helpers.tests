@@ -15,8 +15,9 @@ pub fn random_move(edit rng: random.Rng, whale: Cell) -> Move {
 
 // A hunt that's still going on after some random moves. A move is skipped if it's refused, or if it
 // would end the hunt.
-pub fn wander(edit rng: random.Rng, level: Level, tries: Int) -> Hunt {
-  var hunt = level.begin(level.sea.haunts.key_at(rng.below(level.sea.haunts.size)))
+pub fn wander(edit rng: random.Rng, level: Level, breath: Int, tries: Int) -> Hunt {
+  school = level.sea.haunts.key_at(rng.below(level.sea.haunts.size))
+  var hunt = Hunt(level.sea, school, breath, level.curtains)
   for _ in 0..tries {
     var next = copy hunt
     next.play(random_move(edit rng, hunt.position.whale)) catch _ { continue }

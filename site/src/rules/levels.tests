@@ -1,7 +1,7 @@
 import ./hunt { Hunt }
 import ./old_whale
 
-// Has the old whale finish some hunts. She's asked once for all of those that look alike.
+// Has the old whale finish some hunts without a guess. She's asked once for all that look alike.
 fn finish_all(take hunts: List<Hunt>) -> List<Hunt> {
   var finished = List<Hunt>()
   while not hunts.is_empty() {
@@ -15,8 +15,9 @@ fn finish_all(take hunts: List<Hunt>) -> List<Hunt> {
 
 fn finish_alike(take hunts: List<Hunt>) -> List<Hunt> {
   if hunts[0].outcome is not none { return hunts }
-  move = old_whale.advise(hunts[0].position) else return hunts
-  for edit hunt in hunts { hunt.play(move) }
+  advice = old_whale.advise(hunts[0].position) else return hunts
+  expect not advice.is_guess
+  for edit hunt in hunts { hunt.play(advice.move) }
   finish_all(hunts)
 }
 

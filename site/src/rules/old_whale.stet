@@ -16,14 +16,26 @@ const turns_to_drive_ashore = 3.0
 // How many calls in a row she thinks through.
 const foresight = 2
 
+// A guess is a lunge at a cloud of several cells, or a swim or a curtain toward such a lunge.
+pub data Advice { move: Move, is_guess: Bool = false }
+
 // Her next move, or none if she sees no way to catch the school.
-pub fn advise(position: Position) -> Move? {
+pub fn advise(position: Position) -> Advice? {
+  // A lunge that she doesn't call a guess is at the only cell where the school can be.
+  claim if result is some(Advice { move: :lunge(prey), is_guess: false }) {
+    every cell in position.cloud.cells { cell == prey }
+  }
+
+  claim if result is some(Advice { move, is_guess: true }) {
+    move != :call and position.cloud.cells.size > 1
+  }
+
   stations = stations_from(position)
   strike = first_move_of_strike(position, stations)
-  if position.cloud.is_sure() and strike is not none { return strike }
+  if position.cloud.is_sure() and strike is some(move) { return Advice { move } }
 
   // If no safe call would help, all that's left is to gamble.
-  first_move_of_search(position, stations) else strike
+  Advice { move: try (first_move_of_search(position, stations) else strike) }
 }
 
 // A cell to call or lunge from, and how to get there.

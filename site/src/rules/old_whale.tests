@@ -7,7 +7,7 @@ import ./levels { levels }
 fn her_moves(map: Str, breath: Int, curtains: Int) -> List<Move> {
   sea = Sea.from_map(map)
   var hunt = Hunt(sea, sea.haunts.key_at(0), breath, curtains), moves = List<Move>()
-  while hunt.outcome is none and advise(hunt.position) is some(move) {
+  while hunt.outcome is none and advise(hunt.position) is some(Advice { move, .. }) {
     hunt.play(move)
     moves.push(move)
   }
@@ -78,19 +78,51 @@ fn can_call_somewhere(hunt: Hunt) -> Bool {
   false
 }
 
+// Takes her advice up to her next call, or for as long as she has any. It fails if a move is
+// refused.
+fn follow_until_call(edit hunt: Hunt) -> List<Advice> {
+  var taken = List<Advice>()
+  while hunt.outcome is none and advise(hunt.position) is some(advice) {
+    hunt.play(advice.move)
+    taken.push(advice)
+    if advice.move == :call { break }
+  }
+
+  taken
+}
+
 test "she neither gambles nor gives up while a safe call could still be made" (seed: u32) {
   set_time_limit(300s)
   var rng = random.new(seed)
   for level in levels.filter(level => not level.sea.deep.is_empty()) {
-    start = wander(edit rng, level, 1 + rng.below(5))
+    start = wander(edit rng, level, breath: level.breath(), tries: 1 + rng.below(5))
     var hunt = copy start
-    while hunt.outcome is none and advise(hunt.position) is some(move) {
-      hunt.play(move)
-      if move == :call { break }
-    }
-
+    _ = follow_until_call(edit hunt)
     has_called = hunt.position.cloud.clues.size > start.position.cloud.clues.size
     is_sure_catch = hunt.outcome == :caught and hunt.position.cloud.is_sure()
     expect has_called or is_sure_catch or not can_call_somewhere(start)
   }
+}
+
+test "her advice is called a guess just when it leads straight to a gamble" (seed: u32) {
+  set_time_limit(300s)
+  var rng = random.new(seed)
+  for level in levels {
+    // She gambles most when she's short of breath.
+    var hunt = wander(edit rng, level, breath: 1 + rng.below(8), tries: rng.below(8))
+    taken = follow_until_call(edit hunt)
+    has_gambled = hunt.outcome is some(:caught | :missed) and hunt.position.cloud.cells.size > 1
+    expect taken.all(advice => advice.is_guess == has_gambled)
+  }
+}
+
+test "it's no guess if the curtain for a lunge turns out to allow a safe call" {
+  narrows = levels[4]
+  var hunt = narrows.begin(narrows.sea.haunts.key_at(0))
+  for move in [Move.swim(Cell(3, 3)), :call, :call] { hunt.play(move) }
+
+  // The two cells are at opposite ends, too far apart to fence from one place.
+  expect not can_call_somewhere(hunt)
+  expect follow_until_call(edit hunt).all(advice => not advice.is_guess)
+  expect hunt.outcome is none and hunt.position.cloud.is_sure()
 }
