@@ -1,9 +1,11 @@
 // app.tests has a map of the Cove. In the Drop-off, the whale begins at (-1,2), and the haunts in
 // its row are (1,2) to (4,2), with the deep at (6,2).
 import test_tabs { css }
+import ./deal { Deal }
 import ./helpers { Player, settle }
 import ./picture/layout { Point, center_of }
 import ./rules/call { Echo }
+import ./rules/old_whale
 
 with test_tabs
 
@@ -115,6 +117,43 @@ test "a hint that's a guess says so" {
   player.tab.click("Hint")
   expect player.news()
     == "The old whale would lunge at the marked cell. It's a guess, at one cell of 11."
+}
+
+// Begins the Skerries with these moves, and then does all that's advised. It returns what each hint
+// said, and last the verdict.
+fn hints_after(opening: [Move]) -> List<Text> {
+  player = Player(7, 19, width: 700, height: 480)
+  player.play(opening)
+
+  // A second copy of the hunt tells which cell is marked.
+  var hunt = Deal { level: 7, seed: 19 }.begin(), said = List<Text>()
+  for move in opening { hunt.play(move) }
+  while hunt.outcome is none and old_whale.advise(hunt.position) is some(advice) {
+    player.tab.press("h")
+    said.push(player.news())
+    player.play([advice.move])
+    hunt.play(advice.move)
+  }
+
+  said + player.reads("hgroup p")
+}
+
+test "calling first and then following the hints ends in a sure catch" {
+  set_time_limit(120s)
+  said = hints_after([:call])
+  expect not said.any(sentence => sentence.contains("guess"))
+  expect said[said.size - 1].starts_with("You knew just where they were")
+}
+
+test "the swims and the curtain that lead to a guess say so too" {
+  set_time_limit(120s)
+  expect hints_after([:call, :blow(Cell(-2, 4)), :blow(Cell(-1, 4))]) == [
+    "The old whale would swim to the marked cell. It's a guess, at one cell of 14.",
+    "The old whale would swim to the marked cell. It's a guess, at one cell of 14.",
+    "The old whale would blow a curtain at the marked cell. It's a guess, at one cell of 14.",
+    "The old whale would lunge at the marked cell. It's a guess, at one cell of 14.",
+    "You gambled on one cell of 14, and they were in another.",
+  ]
 }
 
 test "the lunge is put in hand once it's certain" {

@@ -3,6 +3,7 @@ import test_tabs { BrowserTab, TestColor, css, open_blank_tab, wait }
 import ./picture/layout { Layout, Point, center_of }
 import ./rules/cell { Cell }
 import ./rules/levels { levels }
+import ./rules/position { Move }
 import ./rules/sea { Sea }
 
 pub data Player { tab: BrowserTab, sea: Sea, layout: Layout }
@@ -30,6 +31,23 @@ pub fn Player.pick(self, cell: Cell) {
   @hover(cell)
   @tab.pointer_down()
   @tab.pointer_up()
+}
+
+// Presses the key for a move, which makes a call and otherwise chooses the tool.
+pub fn Player.press_key_for(self, move: Move) {
+  @tab.press(match move {
+    :call => "c"
+    :swim(_) => "s"
+    :blow(_) => "b"
+    :lunge(_) => "l"
+  })
+}
+
+pub fn Player.play(self, moves: [Move]) {
+  for move in moves {
+    @press_key_for(move)
+    if move is :swim(cell) | :blow(cell) | :lunge(cell) { @pick(cell) }
+  }
 }
 
 pub fn Player.touch(self, cell: Cell) {

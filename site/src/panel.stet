@@ -10,7 +10,7 @@ live position = game.hunt.position
 
 live news = match controls.notice {
   some(:refused(refusal)) => words.explain(refusal)
-  some(:hint(advice)) => "The old whale would {words.advice(advice.move)}."
+  some(:hint(advice)) => words.hint(advice, @position)
   some(:no_hint) => "The old whale sees no way from here. Play on, or start over."
   some(:tap_again) => "This is only a preview. Tap the same cell again to do it."
   none => words.report(game.change.move, @position)

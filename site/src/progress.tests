@@ -89,13 +89,7 @@ test "starting over forgets a hint, and the new school can be caught by its echo
   while hunts[0].outcome is none
       and old_whale.advise(hunts[0].position) is some(Advice { move, .. }) {
     for edit hunt in hunts { hunt.play(move) }
-    player.tab.press(match move {
-      :call => "c"
-      :swim(_) => "s"
-      :blow(_) => "b"
-      :lunge(_) => "l"
-    })
-
+    player.press_key_for(move)
     if move is :swim(cell) | :blow(cell) | :lunge(cell) {
       player.pick(cell)
     } else {

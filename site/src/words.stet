@@ -3,6 +3,7 @@ import ./controls { Tool }
 import ./rules/call { Echo }
 import ./rules/curtain { curtain_range, curtain_turns }
 import ./rules/hunt { Outcome }
+import ./rules/old_whale { Advice }
 import ./rules/position { Move, Position, Refusal }
 
 pub table range_of(echo: Echo) -> Str {
@@ -53,7 +54,12 @@ pub table instructions(tool: Tool, has_targets: Bool) -> Text {
   :lunge   | false => "There's nothing to lunge at yet. You need a ringed, cornered cell within two steps."
 }
 
-pub table advice(move: Move) -> Str {
+pub fn hint(advice: Advice, position: Position) -> Text {
+  caveat = if advice.is_guess { " It's a guess, at one cell of {position.cloud.cells.size}." } else { "" }
+  "The old whale would {advised_deed(advice.move)}.{caveat}"
+}
+
+table advised_deed(move: Move) -> Str {
   :call     => "call from here"
   :swim(_)  => "swim to the marked cell"
   :blow(_)  => "blow a curtain at the marked cell"

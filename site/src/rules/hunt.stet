@@ -104,10 +104,7 @@ pub fn Hunt.play(edit self, move: Move) {
       if answer.has_dived { @outcome = :dived }
     }
     :swim(cell) => @position.whale = cell
-    :blow(cell) => {
-      @position.curtains.push(@position.curtain_behind(cell))
-      @position.curtains_left -= 1
-    }
+    :blow(cell) => @position.blow(cell)
     :lunge(cell) => {
       @position.whale = cell
       @outcome = if cell == @school { :caught } else { :missed }

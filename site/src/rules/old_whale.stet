@@ -33,9 +33,27 @@ pub fn advise(position: Position) -> Advice? {
   stations = stations_from(position)
   strike = first_move_of_strike(position, stations)
   if position.cloud.is_sure() and strike is some(move) { return Advice { move } }
+  if first_move_of_search(position, stations) is some(move) { return Advice { move } }
 
   // If no safe call would help, all that's left is to gamble.
-  Advice { move: try (first_move_of_search(position, stations) else strike) }
+  move = try strike
+  Advice { move, is_guess: ends_in_guess(position, move) }
+}
+
+// Whether she'd go through with the gamble that this move begins. She may not, since the curtain
+// that she blows for a lunge can also make a call safe somewhere else.
+fn ends_in_guess(take position: Position, move: Move) -> Bool {
+  match move {
+    :call => return false
+    :lunge(_) => return true
+    :blow(cell) => position.blow(cell)
+    :swim(cell) => {
+      position.whale = cell
+      position.end_turn()
+    }
+  }
+
+  advise(position) is some(next) and next.is_guess
 }
 
 // A cell to call or lunge from, and how to get there.

@@ -39,6 +39,11 @@ pub fn Position.curtain_behind(self, middle: Cell) -> Curtain {
   Curtain { center: @whale, middle, blown_on: @turn }
 }
 
+pub fn Position.blow(edit self, middle: Cell) {
+  @curtains.push(@curtain_behind(middle))
+  @curtains_left -= 1
+}
+
 pub fn Position.end_turn(edit self) {
   @turn += 1
   turn = @turn
