@@ -1,7 +1,10 @@
 // The warning under the Call button.
+import random
 import test_tabs { css }
-import ./helpers { Player }
+import ./deal { Deal }
+import ./helpers { Player, settle }
 import ./rules/cell { Cell }
+import ./rules/helpers as random_play { random_move }
 
 with test_tabs
 
@@ -39,4 +42,61 @@ test "the keys preview the warning too" {
   player = Player(7, 0)
   for key in ["b", "right"] { player.tab.press(key) }
   expect warning(player) == "After this move, 1 cell would flee into the deep."
+}
+
+// Counts the red arrows on the canvas, by looking at each border between water and the deep.
+fn red_arrows(player: Player) -> Int {
+  settle()
+  player.sea.deep.keys().sum(deep => deep.neighbors().count(cell => {
+    if not player.sea.water.has(cell) { return false }
+    color = player.color_between(cell, deep)
+    color.r > 200 and color.g < 170
+  }))
+}
+
+fn expect_warning_of_call_now(player: Player, arrows: Int, cloud_size: Int) {
+  expect warning(player) == match arrows {
+    0 => ""
+    _ if arrows == cloud_size => "A call now will lose them to the deep."
+    1 => "1 cell would flee into the deep."
+    else => "{arrows} cells would flee into the deep."
+  }
+}
+
+fn expect_warning_of_preview(player: Player, arrows: Int, arrows_before: Int) {
+  expect warning(player) == match (arrows, arrows_before) {
+    (0, 0) => ""
+    (0, _) => "After this move, a call would be safe."
+    (1, _) => "After this move, 1 cell would flee into the deep."
+    else => "After this move, {arrows} cells would flee into the deep."
+  }
+}
+
+test "on random hunts, the warning counts the red arrows, with a preview and without" {
+  set_time_limit(300s)
+  level = each(3, 5, 7, 9)
+  var rng = random.new(level)
+  deal = Deal { level, seed: rng.below(100) }
+  player = Player(deal.level, deal.seed)
+
+  // A second copy of the hunt tells which moves are allowed, and wouldn't end it.
+  var hunt = deal.begin()
+  for _ in 0..20 {
+    move = random_move(edit rng, hunt.position.whale)
+    var next = copy hunt
+    next.play(move) catch _ { continue }
+    if next.outcome is not none { continue }
+
+    arrows = red_arrows(player)
+    expect_warning_of_call_now(player, arrows, hunt.position.cloud.cells.size)
+    if move is :swim(cell) | :blow(cell) {
+      player.press_key_for(move)
+      if rng.below(2) == 0 { player.hover(cell) } else { player.tap(cell) }
+      expect_warning_of_preview(player, red_arrows(player), arrows)
+    }
+
+    expect is_call_red(player) == (arrows > 0)
+    player.play([move])
+    hunt = next
+  }
 }
