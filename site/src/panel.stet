@@ -54,14 +54,14 @@ view Breath() {
 
 // The Call button, with a forecast of how the cloud's cells would answer.
 view CallBox() {
-  live warning = words.dive_warning(@position)
+  live is_risky = @position.is_call_risky()
 
   // The second half of a double click mustn't make a call whose warning has only just appeared.
   fn press(event: PointerEvent) {
-    if event.click_count <= 1 or @warning is none { controls.attempt(:call) }
+    if event.click_count <= 1 or not @is_risky { controls.attempt(:call) }
   }
 
-  <div class="call-box" class.risky={@warning is not none}>
+  <div class="call-box" class.risky={@is_risky}>
     <button class="call" on.click={press(event)}><Icon name={icons.radio}/>"Call"</button>
     <ul class="forecast" aria-label="How the cloud would answer">
       for echo in Echo.all {
@@ -72,7 +72,7 @@ view CallBox() {
         </li>
       }
     </ul>
-    <p class="peril" role="alert">{@warning else ""}</p>
+    <p class="peril" role="alert">{words.dive_warning(@position, controls.aim) else ""}</p>
   </div>
 }
 

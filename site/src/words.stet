@@ -26,11 +26,18 @@ pub fn report(move: Move?, position: Position) -> Text {
   news + if size == 1 { "You know just where they are." } else { "They're in one of {size} cells." }
 }
 
-pub fn dive_warning(position: Position) -> Text? {
-  diving = position.cloud.count_diving(position.next_call())
+// Like the arrows, this speaks of the call after any swim or curtain that's being previewed.
+pub fn dive_warning(position: Position, aim: Move?) -> Text? {
+  diving = position.cloud.count_diving(position.call_after(aim))
+  peril = "{diving.with_noun("cell", "cells")} would flee into the deep."
+  if aim is some(:swim(_) | :blow(_)) {
+    if diving > 0 { return "After this move, {peril}" }
+    if position.is_call_risky() { return "After this move, a call would be safe." }
+  }
+
   if diving == 0 { return none }
   if diving == position.cloud.cells.size { return "A call now will lose them to the deep." }
-  "{diving.with_noun("cell", "cells")} would flee into the deep."
+  peril
 }
 
 pub table explain(refusal: Refusal) -> Text {
