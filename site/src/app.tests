@@ -55,6 +55,17 @@ test "the warning counts the cells at risk" {
   expect Player(7, 0).reads(".peril") == ["1 cell would flee into the deep."]
 }
 
+test "the Skerries alone opens by warning against a call" {
+  level = each(1..=9)
+  player = Player(level, 2, width: 700, height: 480)
+  expect player.news()
+    == if level == 7 {
+      "The school hides in one of 25 glowing cells. A call from here could lose them."
+    } else {
+      helpers.opening(player.sea.haunts.size)
+    }
+}
+
 test "starting over brings back the whole cloud and a full breath" {
   player = Player(1, 4)
   player.tab.click("Call")
