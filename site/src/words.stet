@@ -62,7 +62,12 @@ pub table instructions(tool: Tool, has_targets: Bool) -> Text {
 }
 
 pub fn hint(advice: Advice, position: Position) -> Text {
-  caveat = if advice.is_guess { " It's a guess, at one cell of {position.cloud.cells.size}." } else { "" }
+  caveat = if advice.is_guess {
+    " It's a guess, at one cell of {position.cloud.cells.size}."
+  } else {
+    ""
+  }
+
   "The old whale would {advised_deed(advice.move)}.{caveat}"
 }
 
