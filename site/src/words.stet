@@ -16,7 +16,7 @@ pub table range_of(echo: Echo) -> Str {
 pub fn report(move: Move?, position: Position) -> Text {
   size = position.cloud.cells.size
   news = match move {
-    none => return "The school hides in one of {size} glowing cells. Call to find out which."
+    none => return "The school hides in one of {size} glowing cells. {opening_advice(position)}"
     some(:call) if position.cloud.clues.last() is some(clue) =>
       "The echo was {clue.answer.echo.name}. "
     some(:blow(_)) => "A curtain rises, and will stand for {curtain_turns} turns. "
@@ -24,6 +24,14 @@ pub fn report(move: Move?, position: Position) -> Text {
   }
 
   news + if size == 1 { "You know just where they are." } else { "They're in one of {size} cells." }
+}
+
+fn opening_advice(position: Position) -> Str {
+  if position.is_call_risky() {
+    "A call from here could lose them."
+  } else {
+    "Call to find out which."
+  }
 }
 
 // Like the arrows, this speaks of the call after any swim or curtain that's being previewed.
