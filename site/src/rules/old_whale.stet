@@ -21,6 +21,8 @@ pub data Advice { move: Move, is_guess: Bool = false }
 
 // Her next move, or none if she sees no way to catch the school.
 pub fn advise(position: Position) -> Advice? {
+  claim if result is some(advice) { position.refusal(advice.move) is none }
+
   // A lunge that she doesn't call a guess is at the only cell where the school can be.
   claim if result is some(Advice { move: :lunge(prey), is_guess: false }) {
     every cell in position.cloud.cells { cell == prey }
@@ -59,8 +61,18 @@ fn ends_in_guess(take position: Position, move: Move) -> Bool {
 // A cell to call or lunge from, and how to get there.
 data Station { cell: Cell, swims: Int, first_swim: Move? }
 
+// Whether the whale is at a station already, or is allowed to make its first swim.
+spec fn is_open(position: Position, station: Station) -> Bool {
+  match station.first_swim {
+    some(move) => move is :swim(_) and position.refusal(move) is none
+    none => station.cell == position.whale and station.swims == 0
+  }
+}
+
 // The stations that leave breath for a lunge, nearest first.
 fn stations_from(position: Position) -> List<Station> {
+  claim every station in result { is_open(position, station) }
+
   var stations: List<Station> = [Station { cell: position.whale, swims: 0, first_swim: none }]
   var seen = Set.of([position.whale]), next = 0
   while next < stations.size and stations[next].swims + 1 < position.turns_left() {
@@ -88,6 +100,11 @@ fn call_from(position: Position, station: Station) -> Call {
 
 // Begins the quickest lunge at any cell of the cloud.
 fn first_move_of_strike(position: Position, stations: [Station]) -> Move? {
+  proved require every station in stations { is_open(position, station) }
+  claim if result is some(move) {
+    position.refusal(move) is none and move != :call and not position.cloud.cells.is_empty()
+  }
+
   sea = position.cloud.sea
   for station in stations {
     for prey in position.cloud.cells {
@@ -109,6 +126,9 @@ type Tactic = herd | fence(curtains: Int)
 
 // Curtains are few, so she builds a fence only if she has to, and makes it as short as she can.
 fn first_move_of_search(position: Position, stations: [Station]) -> Move? {
+  proved require every station in stations { is_open(position, station) }
+  claim if result is some(move) { position.refusal(move) is none and move is not :lunge(_) }
+
   if first_move_of_plan(position, stations, :herd) is some(move) { return move }
   for curtains in 1..=position.curtains_left {
     if first_move_of_plan(position, stations, :fence(curtains)) is some(move) { return move }
@@ -120,6 +140,9 @@ fn first_move_of_search(position: Position, stations: [Station]) -> Move? {
 // Begins the most promising plan of this shape: swim to a station, blow any curtains that the
 // tactic calls for, and call.
 fn first_move_of_plan(position: Position, stations: [Station], tactic: Tactic) -> Move? {
+  proved require every station in stations { is_open(position, station) }
+  claim if result is some(move) { position.refusal(move) is none and move is not :lunge(_) }
+
   var best: Move? = none, fewest_turns = F64.infinity()
   for station in stations {
     has_breath_to_call_and_lunge = station.swims + 2 <= position.turns_left()
@@ -137,6 +160,12 @@ fn first_move_of_plan(position: Position, stations: [Station], tactic: Tactic) -
 
 // What she could do on reaching a station, each with the turns that she'd then expect to need.
 fn choices_at(position: Position, station: Station, tactic: Tactic) -> List<(Move, F64)> {
+  claim if station.cell == position.whale and station.swims == 0 {
+    every choice in result {
+      position.refusal(choice.0) is none and choice.0 is not :lunge(_)
+    }
+  }
+
   (sea, cells) = (position.cloud.sea, position.cloud.cells)
   turn = position.turn + station.swims
   call = call_from(position, station)
@@ -165,16 +194,26 @@ fn penned(call: Call, pen: [Curtain]) -> Call {
   Call { ..call, curtains: (copy call.curtains) + pen }
 }
 
-// The curtains that a whale could blow behind these cells.
-fn curtains_behind(sea: Sea, whale: Cell, turn: Int, middles: [Cell]) -> List<Curtain> {
+// Whether she could blow this curtain just before a call on this turn.
+fn can_blow(sea: Sea, call: Call, turn: Int, curtain: Curtain) -> Bool {
+  (curtain.center, curtain.blown_on) == (call.whale, turn)
+    and sea.water.has(curtain.middle)
+    and call.whale.steps_to(curtain.middle) <= curtain_range
+    and not call.curtains.has(curtain)
+}
+
+// The curtains that she could blow behind any of these cells.
+fn curtains_behind(sea: Sea, call: Call, turn: Int, middles: [Cell]) -> List<Curtain> {
   middles
-    .filter(middle => sea.water.has(middle) and whale.steps_to(middle) <= curtain_range)
-    .map(middle => Curtain { center: whale, middle, blown_on: turn })
+    .map(middle => Curtain { center: call.whale, middle, blown_on: turn })
+    .filter(curtain => can_blow(sea, call, turn, curtain))
 }
 
 fn herding_pens(cloud: Cloud, call: Call, turn: Int) -> List<Pen> {
+  claim every pen in result { pen.is_empty() or can_blow(cloud.sea, call, turn, pen[0]) }
+
   var pens: List<Pen> = [[]]
-  for curtain in curtains_behind(cloud.sea, call.whale, turn, call.whale.within(curtain_range)) {
+  for curtain in curtains_behind(cloud.sea, call, turn, call.whale.within(curtain_range)) {
     if cloud.cells.any(cell => cell.steps_to(curtain.middle) <= 1) { pens.push([curtain]) }
   }
 
@@ -184,12 +223,14 @@ fn herding_pens(cloud: Cloud, call: Call, turn: Int) -> List<Pen> {
 // The ways to make a call safe with at most this many curtains. One of them has to hold the first
 // cell that would dive, so there are only a few to try.
 fn fences(cloud: Cloud, call: Call, turn: Int, curtains: Int) -> List<Pen> {
+  claim every pen in result { pen.is_empty() or can_blow(cloud.sea, call, turn, pen[0]) }
+
   (sea, cells) = (cloud.sea, cloud.cells.keys())
   diver = cells.first_where(cell => call.answer_from(sea, cell).has_dived) else return [[]]
   if curtains == 0 { return [] }
 
   var pens = List<Pen>()
-  for curtain in curtains_behind(sea, call.whale, turn, diver.within(curtain_spread)) {
+  for curtain in curtains_behind(sea, call, turn, diver.within(curtain_spread)) {
     safer = penned(call, [curtain])
     if not safer.corners(sea, diver) { continue }
     for rest in fences(cloud, safer, turn, curtains - 1) { pens.push([curtain] + rest) }
