@@ -169,29 +169,29 @@ fn choices_at(position: Position, station: Station, tactic: Tactic) -> List<(Mov
   (sea, cells) = (position.cloud.sea, position.cloud.cells)
   turn = position.turn + station.swims
   call = call_from(position, station)
-  pens = match tactic {
-    :herd => herding_pens(position.cloud, call, turn)
+  nets = match tactic {
+    :herd => herding_nets(position.cloud, call, turn)
     :fence(curtains) => fences(position.cloud, call, turn, curtains)
   }
 
   var outlook = Outlook { steps: sea.swimming_steps(station.cell), curtains_left: 0 }
   var choices = List<(Move, F64)>()
-  for pen in pens {
-    if pen.size > position.curtains_left { continue }
-    outlook.curtains_left = position.curtains_left - pen.size
-    turns = outlook.after_calling(sea, penned(call, pen), turn, cells, foresight)
-    move = if pen.first() is some(curtain) { Move.blow(curtain.middle) } else { Move.call }
-    choices.push((move, worth_of_a_curtain * F64(pen.size) + turns))
+  for net in nets {
+    if net.size > position.curtains_left { continue }
+    outlook.curtains_left = position.curtains_left - net.size
+    turns = outlook.after_calling(sea, netted(call, net), turn, cells, foresight)
+    move = if net.first() is some(curtain) { Move.blow(curtain.middle) } else { Move.call }
+    choices.push((move, worth_of_a_curtain * F64(net.size) + turns))
   }
 
   choices
 }
 
 // The curtains that she'd blow just before a call, in order. There may be none.
-type Pen = List<Curtain>
+type Net = List<Curtain>
 
-fn penned(call: Call, pen: [Curtain]) -> Call {
-  Call { ..call, curtains: (copy call.curtains) + pen }
+fn netted(call: Call, net: [Curtain]) -> Call {
+  Call { ..call, curtains: (copy call.curtains) + net }
 }
 
 // Whether she could blow this curtain just before a call on this turn.
@@ -209,34 +209,34 @@ fn curtains_behind(sea: Sea, call: Call, turn: Int, middles: [Cell]) -> List<Cur
     .filter(curtain => can_blow(sea, call, turn, curtain))
 }
 
-fn herding_pens(cloud: Cloud, call: Call, turn: Int) -> List<Pen> {
-  claim every pen in result { pen.is_empty() or can_blow(cloud.sea, call, turn, pen[0]) }
+fn herding_nets(cloud: Cloud, call: Call, turn: Int) -> List<Net> {
+  claim every net in result { net.is_empty() or can_blow(cloud.sea, call, turn, net[0]) }
 
-  var pens: List<Pen> = [[]]
+  var nets: List<Net> = [[]]
   for curtain in curtains_behind(cloud.sea, call, turn, call.whale.within(curtain_range)) {
-    if cloud.cells.any(cell => cell.steps_to(curtain.middle) <= 1) { pens.push([curtain]) }
+    if cloud.cells.any(cell => cell.steps_to(curtain.middle) <= 1) { nets.push([curtain]) }
   }
 
-  pens
+  nets
 }
 
 // The ways to make a call safe with at most this many curtains. One of them has to hold the first
 // cell that would dive, so there are only a few to try.
-fn fences(cloud: Cloud, call: Call, turn: Int, curtains: Int) -> List<Pen> {
-  claim every pen in result { pen.is_empty() or can_blow(cloud.sea, call, turn, pen[0]) }
+fn fences(cloud: Cloud, call: Call, turn: Int, curtains: Int) -> List<Net> {
+  claim every net in result { net.is_empty() or can_blow(cloud.sea, call, turn, net[0]) }
 
   (sea, cells) = (cloud.sea, cloud.cells.keys())
   diver = cells.first_where(cell => call.answer_from(sea, cell).has_dived) else return [[]]
   if curtains == 0 { return [] }
 
-  var pens = List<Pen>()
+  var nets = List<Net>()
   for curtain in curtains_behind(sea, call, turn, diver.within(curtain_spread)) {
-    safer = penned(call, [curtain])
+    safer = netted(call, [curtain])
     if not safer.corners(sea, diver) { continue }
-    for rest in fences(cloud, safer, turn, curtains - 1) { pens.push([curtain] + rest) }
+    for rest in fences(cloud, safer, turn, curtains - 1) { nets.push([curtain] + rest) }
   }
 
-  pens
+  nets
 }
 
 // How far each cell is from a station, and how many curtains she'd have left for the lunge.
