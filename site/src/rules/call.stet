@@ -42,6 +42,12 @@ pub fn Call.startle(self, sea: Sea, school: Cell) -> Cell {
       and every curtain in @curtains { not curtain.separates(school, result) }
   }
 
+  // A curtain always holds a school in the cell that it was blown behind, while the whale stays
+  // put.
+  claim every curtain in @curtains {
+    if curtain.center == @whale and curtain.middle == school { result == school }
+  }
+
   var best = school
   for way in school.neighbors() {
     if not @is_way_out(sea, school, way) { continue }

@@ -46,9 +46,18 @@ pub fn Cell.squared_distance_to(self, other: Cell) -> Int {
 
 // This cell, and all that are no more than `steps` from it.
 pub fn Cell.within(self, steps: Int) -> List<Cell> {
+  claim every cell: Cell { result.has(cell) == (@steps_to(cell) <= steps) }
+
   var cells = List<Cell>()
   for row in Int(@row) - steps..=Int(@row) + steps {
+    invariant every it: Cell { cells.has(it) == (@steps_to(it) <= steps and it.row < row) }
+
     for column in Int(@column) - steps..=Int(@column) + steps {
+      invariant every it: Cell {
+        cells.has(it)
+          == (@steps_to(it) <= steps and (it.row < row or (it.row == row and it.column < column)))
+      }
+
       cell = Cell(column, row)
       if @steps_to(cell) <= steps { cells.push(cell) }
     }

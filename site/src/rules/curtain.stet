@@ -17,7 +17,20 @@ pub data Curtain { center: Cell, middle: Cell, blown_on: Int }
 pub fn Curtain.turns_left(self, turn: Int) -> Int { @blown_on + curtain_turns - turn }
 
 // Whether the curtain stands between two neighboring cells.
-pub fn Curtain.separates(self, a: Cell, b: Cell) -> Bool { @holds_in(a, b) or @holds_in(b, a) }
+pub fn Curtain.separates(self, a: Cell, b: Cell) -> Bool {
+  // It stands along the outside of a ring round its center, for two cells each side of its middle.
+  spec ring = @center.steps_to(@middle)
+  spec inner = if @center.steps_to(a) < @center.steps_to(b) { a } else { b }
+  spec outer = if inner == a { b } else { a }
+  claim if a.steps_to(b) == 1 {
+    result
+      == (@center.steps_to(inner) == ring
+        and @center.steps_to(outer) > ring
+        and @middle.steps_to(inner) <= 2)
+  }
+
+  @holds_in(a, b) or @holds_in(b, a)
+}
 
 fn Curtain.holds_in(self, inner: Cell, outer: Cell) -> Bool {
   radius = @center.steps_to(@middle)
@@ -28,12 +41,18 @@ fn Curtain.holds_in(self, inner: Cell, outer: Cell) -> Bool {
 
 // Each border that the curtain stands on, as the cell inside it and the cell outside.
 pub fn Curtain.borders(self) -> List<(Cell, Cell)> {
-  var borders = List<(Cell, Cell)>()
-  for inner in @middle.within(curtain_spread) {
-    for outer in inner.neighbors() {
-      if @holds_in(inner, outer) { borders.push((inner, outer)) }
-    }
+  // The borders that are drawn are just those that stop a school.
+  claim every a: Cell, b: Cell {
+    (result.has((a, b)) or result.has((b, a))) == (a.steps_to(b) == 1 and @separates(a, b))
   }
 
-  borders
+  @middle.within(curtain_spread).flat_map(inner => @borders_of(inner))
+}
+
+fn Curtain.borders_of(self, inner: Cell) -> List<(Cell, Cell)> {
+  claim every a: Cell, b: Cell {
+    result.has((a, b)) == (a == inner and a.steps_to(b) == 1 and @holds_in(a, b))
+  }
+
+  inner.neighbors().filter(outer => @holds_in(inner, outer)).map(outer => (inner, outer))
 }

@@ -53,6 +53,12 @@ pub fn Hunt.play(edit self, move: Move) {
       and every curtain in before.curtains { not curtain.separates(old @school, @school) }
   }
 
+  // So it never crosses a border on which bubbles are drawn.
+  claim every curtain in before.curtains {
+    not curtain.borders().has((old @school, @school))
+      and not curtain.borders().has((@school, old @school))
+  }
+
   // The cloud's clues are the calls that were made, with the answers that the school really gave.
   claim identical(@position.cloud.sea, before.cloud.sea)
   claim if succeeds and move == :call {
