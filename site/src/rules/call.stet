@@ -13,12 +13,22 @@ pub data Call { whale: Cell, curtains: List<Curtain> }
 
 // The echo tells where the school was before it fled. Rocks and curtains don't muffle it.
 pub fn Call.echo_from(self, school: Cell) -> Echo {
+  claim (result == :near) == (@whale.steps_to(school) <= 2)
+  claim (result == :far) == (@whale.steps_to(school) >= 5)
+
   steps = @whale.steps_to(school)
   if steps <= farthest_near { :near } else if steps <= farthest_middling { :middling } else { :far }
 }
 
 // Whether a school could flee to this neighbor of its cell.
 pub fn Call.is_way_out(self, sea: Sea, school: Cell, neighbor: Cell) -> Bool {
+  claim if school.steps_to(neighbor) == 1 {
+    result
+      == (@whale.steps_to(neighbor) == @whale.steps_to(school) + 1
+        and (sea.water.has(neighbor) or sea.deep.has(neighbor))
+        and every curtain in @curtains { not curtain.separates(school, neighbor) })
+  }
+
   @whale.steps_to(neighbor) > @whale.steps_to(school)
     and not sea.is_rock(neighbor)
     and not @curtains.any(curtain => curtain.separates(school, neighbor))
@@ -31,6 +41,16 @@ pub fn Call.startle(self, sea: Sea, school: Cell) -> Cell {
   claim every way in school.neighbors() {
     if @is_way_out(sea, school, way) {
       @whale.squared_distance_to(result) >= @whale.squared_distance_to(way)
+    }
+  }
+
+  // It passes over a way out that comes earlier in the clockwise order only for a more direct one.
+  spec ways = school.neighbors()
+  claim every taken in 0..6 {
+    every earlier in 0..taken {
+      if ways[taken] == result and @is_way_out(sea, school, ways[earlier]) {
+        @whale.squared_distance_to(result) > @whale.squared_distance_to(ways[earlier])
+      }
     }
   }
 

@@ -24,6 +24,18 @@ pub fn Cell.toward(self, direction: Direction) -> Cell {
 pub fn Cell.neighbors(self) -> [Cell; 6] {
   claim every cell: Cell { result.has(cell) == (@steps_to(cell) == 1) }
 
+  // `steps_to` counts the shortest walk: no step gains more than one, and some step gains one.
+  claim every goal: Cell {
+    every next in result { next.steps_to(goal) >= @steps_to(goal) - 1 }
+      and (goal == self or any next in result { next.steps_to(goal) == @steps_to(goal) - 1 })
+  }
+
+  // They go clockwise from north.
+  claim every i in 0..6 {
+    result[i].column - @column == [1, 1, 0, -1, -1, 0][i]
+      and result[i].row - @row == [-1, 0, 1, 1, 0, -1][i]
+  }
+
   [
     @toward(:northeast), @toward(:east), @toward(:southeast),
     @toward(:southwest), @toward(:west), @toward(:northwest),
@@ -40,6 +52,11 @@ pub fn Cell.steps_to(self, other: Cell) -> Int {
 
 // The square of the straight line between two cells' centers, which is always a whole number.
 pub fn Cell.squared_distance_to(self, other: Cell) -> Int {
+  // Rows are √3 half cells apart, and each lies half a cell east of the last.
+  spec south = other.row - @row
+  spec half_cells_east = 2 * (other.column - @column) + south
+  claim 4 * result == half_cells_east * half_cells_east + 3 * south * south
+
   (columns, rows) = (Int(other.column) - @column, Int(other.row) - @row)
   columns * columns + columns * rows + rows * rows
 }
