@@ -14,7 +14,12 @@ pub const curtain_spread = 2
 // and of the cells to each side. Blown right beside the whale, it closes into a ring.
 pub data Curtain { center: Cell, middle: Cell, blown_on: Int }
 
-pub fn Curtain.turns_left(self, turn: Int) -> Int { @blown_on + curtain_turns - turn }
+pub fn Curtain.turns_left(self, turn: Int) -> Int {
+  // It counts down from three, by one each turn.
+  claim result == 3 - (turn - @blown_on)
+
+  @blown_on + curtain_turns - turn
+}
 
 // Whether the curtain stands between two neighboring cells.
 pub fn Curtain.separates(self, a: Cell, b: Cell) -> Bool {

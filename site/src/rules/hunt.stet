@@ -2,7 +2,7 @@
 import ./call { Call }
 import ./cell { Cell }
 import ./cloud { Cloud, Clue }
-import ./curtain { curtain_turns }
+import ./curtain { Curtain, curtain_turns }
 import ./position { Move, Position, Refusal }
 import ./sea { Sea }
 
@@ -23,10 +23,15 @@ pub type Hunt {
     curtain.blown_on <= @position.turn < curtain.blown_on + curtain_turns
   }
   claim @outcome is not none or @position.turn < @position.breath
+  claim 0 <= @position.turn <= @position.breath
 
 pub fn Hunt.new(sea: Sea, school: Cell, breath: Int, curtains: Int) -> Hunt {
   require sea.haunts.has(school) and breath > 0
   claim result.school == school and result.position.cloud.clues.is_empty()
+  claim identical(result.position.cloud.sea, sea) and result.position.cloud.cells == sea.haunts
+  claim result.position.whale == sea.whale_start and result.outcome is none
+  claim result.position.curtains.is_empty() and result.position.curtains_left == curtains
+  claim result.position.turn == 0 and result.position.breath == breath
   claim result.steps.size == 1 and result.steps[0].school == school
 
   position = Position { cloud: Cloud(sea), whale: sea.whale_start, curtains_left: curtains, breath }
@@ -75,13 +80,33 @@ pub fn Hunt.play(edit self, move: Move) {
     @position.turn == before.turn + if move is :blow(_) { 0 } else { 1 }
   }
 
-  claim if succeeds and move is :blow(cell) { @position.curtains.has(before.curtain_behind(cell)) }
+  claim if succeeds and move is :blow(middle) {
+    blown = Curtain { center: before.whale, middle, blown_on: before.turn }
+    @position.curtains == before.curtains + [blown]
+  }
+
   claim every curtain in before.curtains {
     @position.curtains.has(curtain) == (@position.turn < curtain.blown_on + curtain_turns)
   }
 
   claim every curtain in @position.curtains {
     before.curtains.has(curtain) or move == :blow(curtain.middle)
+  }
+
+  // A blow uses up one of the curtains that are left, and nothing else changes the whale's
+  // supplies.
+  claim @position.breath == before.breath
+  claim if succeeds and move is :blow(_) {
+    before.curtains_left > 0 and @position.curtains_left == before.curtains_left - 1
+  } else {
+    @position.curtains_left == before.curtains_left
+  }
+
+  // Only a swim or a lunge moves the whale.
+  claim if succeeds and move is :swim(cell) | :lunge(cell) {
+    @position.whale == cell
+  } else {
+    @position.whale == before.whale
   }
 
   // Each move adds the school's real cell to the trail, and the rest of the trail stays as it was.
@@ -95,8 +120,18 @@ pub fn Hunt.play(edit self, move: Move) {
   }
 
   // A player who's sure never misses, and nobody catches a school that's somewhere else.
-  claim if succeeds and move is :lunge(_) and before.cloud.is_sure() { @outcome == :caught }
+  claim if succeeds and move is :lunge(_) and before.cloud.cells.size == 1 { @outcome == :caught }
   claim if succeeds { (@outcome == :caught) == (move == :lunge(@school)) }
+
+  // A hunt ends just by a lunge, a dive or the last breath, and the first two come before the
+  // third.
+  claim if succeeds {
+    has_dived = move == :call and before.cloud.sea.deep.has(@school)
+    (@outcome is some(:caught | :missed)) == (move is :lunge(_))
+      and (@outcome == :dived) == has_dived
+      and (@outcome is none)
+        == (move is not :lunge(_) and not has_dived and @position.turn < before.breath)
+  }
 
   if @outcome is not none { fail Refusal.hunt_is_over }
   if @position.refusal(move) is some(refusal) { fail refusal }

@@ -17,4 +17,9 @@ pub data Level {
 
 pub fn Level.breath(self) -> Int { @par + spare_breath }
 
-pub fn Level.begin(self, school: Cell) -> Hunt { Hunt(@sea, school, @breath(), @curtains) }
+pub fn Level.begin(self, school: Cell) -> Hunt {
+  claim identical(result.position.cloud.sea, @sea)
+  claim result.position.curtains_left == @curtains and result.position.breath == @par + 5
+
+  Hunt(@sea, school, @breath(), @curtains)
+}
