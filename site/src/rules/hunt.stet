@@ -24,6 +24,22 @@ pub type Hunt {
   }
   claim @outcome is not none or @position.turn < @position.breath
   claim 0 <= @position.turn <= @position.breath
+  // The story leads up to the present, and at each step of it the cloud had the school in it.
+  claim @steps.last() is some(now) and now.school == @school and identical(now.position, @position)
+  claim every step in @steps { step.position.cloud.cells.has(step.school) }
+  claim every i in 0..@steps.size { (@steps[i].move is none) == (i == 0) }
+  // The trail that's shown moves only on a call, and then by the rule of the fright.
+  claim every i in 1..@steps.size { is_next_on_trail(@steps[i - 1], @steps[i]) }
+
+spec fn is_next_on_trail(before: Step, after: Step) -> Bool {
+  call = Call { whale: before.position.whale, curtains: before.position.curtains }
+  after.school
+    == if after.move == :call {
+      call.startle(before.position.cloud.sea, before.school)
+    } else {
+      before.school
+    }
+}
 
 pub fn Hunt.new(sea: Sea, school: Cell, breath: Int, curtains: Int) -> Hunt {
   require sea.haunts.has(school) and breath > 0
@@ -41,6 +57,7 @@ pub fn Hunt.new(sea: Sea, school: Cell, breath: Int, curtains: Int) -> Hunt {
 // Every step of the hunt, with the school's real trail. It's a secret until the hunt is over.
 pub fn Hunt.story(self) -> [Step]? {
   claim (result is none) == (@outcome is none)
+  claim if result is some(steps) { identical(steps, @steps[..]) }
 
   if @outcome is none { none } else { @steps[..] }
 }
@@ -109,9 +126,10 @@ pub fn Hunt.play(edit self, move: Move) {
     @position.whale == before.whale
   }
 
-  // Each move adds the school's real cell to the trail, and the rest of the trail stays as it was.
+  // Each move adds itself, the position that it led to and the school's real cell to the story.
+  // The rest of the story stays as it was.
   claim if succeeds {
-    @steps.map(step => step.school) == (old @steps).map(step => step.school) + [@school]
+    identical(@steps, old @steps + [Step { move, position: @position, school: @school }])
   }
 
   // A swim or a curtain does just what its preview showed.
