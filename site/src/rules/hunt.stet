@@ -119,9 +119,11 @@ pub fn Hunt.play(edit self, move: Move) {
     @position.curtains_left == before.curtains_left
   }
 
-  // Only a swim or a lunge moves the whale.
+  // Only a swim or a lunge moves the whale, and never far, or out of the water.
   claim if succeeds and move is :swim(cell) | :lunge(cell) {
     @position.whale == cell
+      and before.whale.steps_to(cell) <= 2
+      and before.cloud.sea.water.has(cell)
   } else {
     @position.whale == before.whale
   }

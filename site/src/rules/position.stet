@@ -65,6 +65,9 @@ pub fn Position.call_after(self, move: Move?) -> Call {
 // Why a move isn't allowed, or none if it is. This can't give the school away, since a Position
 // doesn't know where that is.
 pub fn Position.refusal(self, move: Move) -> Refusal? {
+  claim (result is none) == @allows(move)
+  claim if result is some(reason) { @is_true_of(reason, move) }
+
   match move {
     :call => none
     :swim(cell) => if cell == @whale { :already_there } else { @refusal_to_reach(cell) }
@@ -96,4 +99,47 @@ fn Position.refusal_to_lunge(self, cell: Cell) -> Refusal? {
   if not @cloud.sea.is_in_reach(@whale, cell) { return :out_of_reach }
   if not @next_call().corners(@cloud.sea, cell) { return :not_cornered }
   none
+}
+
+// The moves that README.md allows.
+spec fn Position.allows(self, move: Move) -> Bool {
+  sea = @cloud.sea
+  match move {
+    :call => true
+    :swim(cell) => cell != @whale and sea.is_one_swim(@whale, cell)
+    :blow(cell) => @curtains_left > 0
+      and sea.water.has(cell)
+      and @whale.steps_to(cell) <= 4
+      and not @has_just_blown(cell)
+    :lunge(cell) =>
+      @cloud.cells.has(cell) and sea.is_one_swim(@whale, cell) and not @has_way_out(cell)
+  }
+}
+
+// Whether the reason that the player is given for a refusal is a true one.
+spec fn Position.is_true_of(self, reason: Refusal, move: Move) -> Bool {
+  sea = @cloud.sea
+  match (reason, move) {
+    (:rock, :swim(cell) | :blow(cell)) => not sea.water.has(cell) and not sea.deep.has(cell)
+    (:too_deep, :swim(cell) | :blow(cell)) => sea.deep.has(cell)
+    (:already_there, :swim(cell)) => cell == @whale
+    (:out_of_reach, :swim(cell) | :lunge(cell)) => not sea.is_one_swim(@whale, cell)
+    (:out_of_range, :blow(cell)) => @whale.steps_to(cell) > 4
+    (:no_curtains_left, :blow(_)) => @curtains_left <= 0
+    (:already_blown, :blow(cell)) => @has_just_blown(cell)
+    (:outside_cloud, :lunge(cell)) => not @cloud.cells.has(cell)
+    (:not_cornered, :lunge(cell)) => @has_way_out(cell)
+    else => false
+  }
+}
+
+spec fn Position.has_just_blown(self, middle: Cell) -> Bool {
+  any it in @curtains {
+    it.center == @whale and it.middle == middle and it.blown_on == @turn
+  }
+}
+
+spec fn Position.has_way_out(self, school: Cell) -> Bool {
+  call = Call { whale: @whale, curtains: @curtains }
+  any way in school.neighbors() { call.is_way_out(@cloud.sea, school, way) }
 }

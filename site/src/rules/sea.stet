@@ -51,7 +51,15 @@ pub fn Sea.swimming_steps(self, from: Cell) -> Map<Cell, Int> {
 // Whether one swim or lunge can take the whale there, which is at most two steps through water.
 pub fn Sea.is_in_reach(self, from: Cell, to: Cell) -> Bool {
   claim if result { @water.has(to) and from.steps_to(to) <= 2 }
+  claim result == @is_one_swim(from, to)
 
   if not @water.has(to) { return false }
   from.steps_to(to) <= 1 or from.neighbors().any(via => @water.has(via) and via.steps_to(to) == 1)
+}
+
+// Whether a path of at most two steps leads there, with every step ending in water.
+pub spec fn Sea.is_one_swim(self, from: Cell, to: Cell) -> Bool {
+  @water.has(to)
+    and (from.steps_to(to) <= 1
+      or any via in @water { from.steps_to(via) == 1 and via.steps_to(to) == 1 })
 }
