@@ -143,6 +143,9 @@ pub fn Hunt.play(edit self, move: Move) {
   claim if succeeds and move is :lunge(_) and before.cloud.cells.size == 1 { @outcome == :caught }
   claim if succeeds { (@outcome == :caught) == (move == :lunge(@school)) }
 
+  // Only a call changes the cloud, so a lunge is judged by what the player knew before it.
+  claim if move != :call { identical(@position.cloud, before.cloud) }
+
   // A hunt ends just by a lunge, a dive or the last breath, and the first two come before the
   // third.
   claim if succeeds {
