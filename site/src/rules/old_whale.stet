@@ -32,6 +32,14 @@ pub fn advise(position: Position) -> Advice? {
     move != :call and position.cloud.cells.size > 1
   }
 
+  // She never passes up a sure catch, and never gives up while a lunge is allowed.
+  claim every prey in position.cloud.cells {
+    if can_lunge(position, prey) {
+      result is some(advice)
+        and (position.cloud.cells.size > 1 or advice == Advice { move: :lunge(prey) })
+    }
+  }
+
   stations = stations_from(position)
   strike = first_move_of_strike(position, stations)
   if position.cloud.is_sure() and strike is some(move) { return Advice { move } }
@@ -40,6 +48,13 @@ pub fn advise(position: Position) -> Advice? {
   // If no safe call would help, all that's left is to gamble.
   move = try strike
   Advice { move, is_guess: ends_in_guess(position, move) }
+}
+
+// Whether a lunge is allowed. Every Hunt meets the first condition, which is that its position
+// holds no curtain that has burst.
+spec fn can_lunge(position: Position, prey: Cell) -> Bool {
+  (every curtain in position.curtains { curtain.turns_left(position.turn) > 0 })
+    and position.refusal(:lunge(prey)) is none
 }
 
 // Whether she'd go through with the gamble that this move begins. She may not, since the curtain
@@ -72,6 +87,7 @@ spec fn is_open(position: Position, station: Station) -> Bool {
 // The stations that leave breath for a lunge, nearest first.
 fn stations_from(position: Position) -> List<Station> {
   claim every station in result { is_open(position, station) }
+  claim result.first() == Station { cell: position.whale, swims: 0, first_swim: none }
 
   var stations: List<Station> = [Station { cell: position.whale, swims: 0, first_swim: none }]
   var seen = Set.of([position.whale]), next = 0
@@ -95,19 +111,38 @@ fn on_turn(call: Call, turn: Int) -> Call {
 }
 
 fn call_from(position: Position, station: Station) -> Call {
+  claim result.whale == station.cell
+  claim if station.swims == 0
+      and every it in position.curtains { it.turns_left(position.turn) > 0 } {
+    identical(result.curtains, position.curtains)
+  }
+
   on_turn(Call { whale: station.cell, curtains: position.curtains }, position.turn + station.swims)
 }
 
 // Begins the quickest lunge at any cell of the cloud.
 fn first_move_of_strike(position: Position, stations: [Station]) -> Move? {
   proved require every station in stations { is_open(position, station) }
+  proved require stations.first() == Station { cell: position.whale, swims: 0, first_swim: none }
   claim if result is some(move) {
     position.refusal(move) is none and move != :call and not position.cloud.cells.is_empty()
   }
 
+  claim every cell in position.cloud.cells {
+    if can_lunge(position, cell) {
+      result is some(move) and (position.cloud.cells.size > 1 or move == :lunge(cell))
+    }
+  }
+
   sea = position.cloud.sea
-  for station in stations {
+  for tried, station in stations {
+    invariant tried == 0 or every cell in position.cloud.cells { not can_lunge(position, cell) }
+
     for prey in position.cloud.cells {
+      invariant every cell in position.cloud.cells {
+        (tried == 0 and _rest.has(cell)) or not can_lunge(position, cell)
+      }
+
       if not sea.is_in_reach(station.cell, prey) { continue }
       if call_from(position, station).corners(sea, prey) {
         return station.first_swim else Move.lunge(prey)
