@@ -21,6 +21,8 @@ pub data Advice { move: Move, is_guess: Bool = false }
 
 // Her next move, or none if she sees no way to catch the school.
 pub fn advise(position: Position) -> Advice? {
+  decreases (moves_left(position), 1)
+  claim terminates
   claim if result is some(advice) { position.refusal(advice.move) is none }
 
   // A lunge that she doesn't call a guess is at the only cell where the school can be.
@@ -31,6 +33,9 @@ pub fn advise(position: Position) -> Advice? {
   claim if result is some(Advice { move, is_guess: true }) {
     move != :call and position.cloud.cells.size > 1
   }
+
+  // She never has the whale spend its last breath on a swim.
+  claim if result is some(Advice { move: :swim(_), .. }) { position.turns_left() >= 2 }
 
   // She never passes up a sure catch, and never gives up while a lunge is allowed.
   claim every prey in position.cloud.cells {
@@ -50,6 +55,16 @@ pub fn advise(position: Position) -> Advice? {
   Advice { move, is_guess: ends_in_guess(position, move) }
 }
 
+// Each swim or curtain that she thinks ahead to uses up one of these.
+spec fn moves_left(position: Position) -> Int {
+  max(position.breath - position.turn, 0) + max(position.curtains_left, 0)
+}
+
+// Whether a move is allowed, and if it's a swim, leaves breath for another.
+spec fn is_playable(position: Position, move: Move) -> Bool {
+  position.refusal(move) is none and (move is not :swim(_) or position.breath - position.turn >= 2)
+}
+
 // Whether a lunge is allowed. Every Hunt meets the first condition, which is that its position
 // holds no curtain that has burst.
 spec fn can_lunge(position: Position, prey: Cell) -> Bool {
@@ -60,6 +75,9 @@ spec fn can_lunge(position: Position, prey: Cell) -> Bool {
 // Whether she'd go through with the gamble that this move begins. She may not, since the curtain
 // that she blows for a lunge can also make a call safe somewhere else.
 fn ends_in_guess(take position: Position, move: Move) -> Bool {
+  proved require is_playable(position, move)
+  decreases (moves_left(position), 0)
+
   match move {
     :call => return false
     :lunge(_) => return true
@@ -79,7 +97,7 @@ data Station { cell: Cell, swims: Int, first_swim: Move? }
 // Whether the whale is at a station already, or is allowed to make its first swim.
 spec fn is_open(position: Position, station: Station) -> Bool {
   match station.first_swim {
-    some(move) => move is :swim(_) and position.refusal(move) is none
+    some(move) => move is :swim(_) and is_playable(position, move)
     none => station.cell == position.whale and station.swims == 0
   }
 }
@@ -87,14 +105,20 @@ spec fn is_open(position: Position, station: Station) -> Bool {
 // The stations that leave breath for a lunge, nearest first.
 fn stations_from(position: Position) -> List<Station> {
   claim every station in result { is_open(position, station) }
+  claim terminates
   claim result.first() == Station { cell: position.whale, swims: 0, first_swim: none }
 
   var stations: List<Station> = [Station { cell: position.whale, swims: 0, first_swim: none }]
   var seen = Set.of([position.whale]), next = 0
   while next < stations.size and stations[next].swims + 1 < position.turns_left() {
+    decreases position.cloud.sea.water.count(it => not seen.has(it)) + stations.size - next
+
     from = stations[next]
     next += 1
+    spec most = stations.size + position.cloud.sea.water.count(it => not seen.has(it))
     for cell in from.cell.within(2) {
+      invariant stations.size + position.cloud.sea.water.count(it => not seen.has(it)) <= most
+
       if seen.has(cell) or not position.cloud.sea.is_in_reach(from.cell, cell) { continue }
       seen.add(cell)
       first_swim = from.first_swim else Move.swim(cell)
@@ -125,7 +149,7 @@ fn first_move_of_strike(position: Position, stations: [Station]) -> Move? {
   proved require every station in stations { is_open(position, station) }
   proved require stations.first() == Station { cell: position.whale, swims: 0, first_swim: none }
   claim if result is some(move) {
-    position.refusal(move) is none and move != :call and not position.cloud.cells.is_empty()
+    is_playable(position, move) and move != :call and not position.cloud.cells.is_empty()
   }
 
   claim every cell in position.cloud.cells {
@@ -162,7 +186,7 @@ type Tactic = herd | fence(curtains: Int)
 // Curtains are few, so she builds a fence only if she has to, and makes it as short as she can.
 fn first_move_of_search(position: Position, stations: [Station]) -> Move? {
   proved require every station in stations { is_open(position, station) }
-  claim if result is some(move) { position.refusal(move) is none and move is not :lunge(_) }
+  claim if result is some(move) { is_playable(position, move) and move is not :lunge(_) }
 
   if first_move_of_plan(position, stations, :herd) is some(move) { return move }
   for curtains in 1..=position.curtains_left {
@@ -176,7 +200,7 @@ fn first_move_of_search(position: Position, stations: [Station]) -> Move? {
 // tactic calls for, and call.
 fn first_move_of_plan(position: Position, stations: [Station], tactic: Tactic) -> Move? {
   proved require every station in stations { is_open(position, station) }
-  claim if result is some(move) { position.refusal(move) is none and move is not :lunge(_) }
+  claim if result is some(move) { is_playable(position, move) and move is not :lunge(_) }
 
   var best: Move? = none, fewest_turns = F64.infinity()
   for station in stations {
@@ -197,7 +221,7 @@ fn first_move_of_plan(position: Position, stations: [Station], tactic: Tactic) -
 fn choices_at(position: Position, station: Station, tactic: Tactic) -> List<(Move, F64)> {
   claim if station.cell == position.whale and station.swims == 0 {
     every choice in result {
-      position.refusal(choice.0) is none and choice.0 is not :lunge(_)
+      is_playable(position, choice.0) and choice.0 is not :lunge(_)
     }
   }
 
@@ -262,7 +286,7 @@ fn fences(cloud: Cloud, call: Call, turn: Int, curtains: Int) -> List<Net> {
 
   (sea, cells) = (cloud.sea, cloud.cells.keys())
   diver = cells.first_where(cell => call.answer_from(sea, cell).has_dived) else return [[]]
-  if curtains == 0 { return [] }
+  if curtains <= 0 { return [] }
 
   var nets = List<Net>()
   for curtain in curtains_behind(sea, call, turn, diver.within(curtain_spread)) {

@@ -37,9 +37,13 @@ pub fn Sea.cells(self) -> List<Cell> { @water.keys() + @deep.keys() }
 // How many steps the whale needs to reach each cell that it can, going round rocks and the deep.
 // The nearest cells come first.
 pub fn Sea.swimming_steps(self, from: Cell) -> Map<Cell, Int> {
+  claim terminates
+
   var reached = Map<Cell, Int>(), waiting = Deque<(Cell, Int)>()
   waiting.push_back((from, 0))
   while waiting.pop_front() is some((cell, steps)) {
+    decreases (@water.count(it => not reached.has(it)), waiting.size)
+
     if reached.has(cell) or not @water.has(cell) { continue }
     reached[cell] = steps
     for neighbor in cell.neighbors() { waiting.push_back((neighbor, steps + 1)) }
