@@ -126,3 +126,10 @@ test "it's no guess if the curtain for a lunge turns out to allow a safe call" {
   expect follow_until_call(edit hunt).all(advice => not advice.is_guess)
   expect hunt.outcome is none and hunt.position.cloud.is_sure()
 }
+
+// site/test/hint_work.sh measures the work that this takes. Seed 0 asks at the start of the level.
+fn asks_for_hint(index: Int, seed: Int) {
+  var rng = random.new(seed)
+  level = levels[index]
+  _ = advise(wander(edit rng, level, breath: level.breath(), tries: seed % 12).position)
+}
