@@ -3,11 +3,13 @@ import browser
 import math { pi, tau }
 import ../rules/curtain { Curtain, curtain_turns }
 import ../rules/sea { Sea }
+import ./countdown { Countdown, countdown_of }
 import ./ink { Ink, Pen, scatter }
-import ./layout { Point, border_between }
+import ./layout { Point, border_between, center_of }
 
-// A curtain thins as it ages, and wears the number of turns that it has left.
-pub fn draw_curtain(pen: Pen, sea: Sea, curtain: Curtain, turn: Int, time: F64) {
+// A curtain thins as it ages, and wears the number of turns that it has left. The `later` curtains
+// are those that were blown after it.
+pub fn draw_curtain(pen: Pen, sea: Sea, curtain: Curtain, later: [Curtain], turn: Int, time: F64) {
   stretches = curtain.borders()
     .filter(((inner, outer)) => sea.water.has(inner) or sea.water.has(outer))
     .map(((inner, outer)) => border_between(inner, outer))
@@ -23,8 +25,8 @@ pub fn draw_curtain(pen: Pen, sea: Sea, curtain: Curtain, turn: Int, time: F64) 
   ink.stroke(pen, Ink.bubble.at(0.75), 3.5)
   for (start, end) in stretches { draw_fizz(pen, start, end, 4 + 4 * turns_left, time) }
 
-  if stretches.map(((start, _)) => start).min_by(corner => corner.y) is some(top) {
-    ink.badge(pen, "{turns_left}", top, :bubble)
+  if countdown_of(sea, curtain, later, turn) is some(Countdown { inner, outer, turns }) {
+    ink.badge(pen, "{turns}", center_of(inner).toward(center_of(outer), 0.5), :bubble)
   }
 }
 

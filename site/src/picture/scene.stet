@@ -2,6 +2,7 @@
 import browser
 import ../rules/cell { Cell }
 import ../rules/cloud { Clue }
+import ../rules/curtain { Curtain }
 import ../rules/hunt { Outcome }
 import ../rules/position { Move, Position }
 import ./bubbles
@@ -107,20 +108,28 @@ fn Scene.draw_curtains(self, pen: Pen, timing: Timing) {
 
   // A curtain whose last turn this was stays until the herring have been seen to stop at it.
   pen.global_alpha = 1.0 - timing.between(0.85, 1.2)
-  for curtain in before.curtains.filter(it => not after.curtains.has(it)) {
-    bubbles.draw_curtain(pen, sea, curtain, before.turn, timing.time)
+  for i, curtain in before.curtains {
+    if after.curtains.has(curtain) { continue }
+    bubbles.draw_curtain(pen, sea, curtain, before.curtains[i + 1..], before.turn, timing.time)
   }
 
   lasting = after.call_after(@aim).curtains
-  for curtain in after.curtains {
-    rise = if before.curtains.has(curtain) { 1.0 } else { timing.between(-0.3, 0.4) }
-    pen.global_alpha = if lasting.has(curtain) { rise } else { 0.3 }
-    bubbles.draw_curtain(pen, sea, curtain, after.turn, timing.time)
+  planned: List<Curtain> = if @aim is some(:blow(middle)) {
+    [after.curtain_behind(middle)]
+  } else {
+    []
   }
 
-  if @aim is some(:blow(middle)) {
-    pen.global_alpha = 0.5
-    bubbles.draw_curtain(pen, sea, after.curtain_behind(middle), after.turn, timing.time)
+  shown = after.curtains + planned
+  for i, curtain in after.curtains {
+    rise = if before.curtains.has(curtain) { 1.0 } else { timing.between(-0.3, 0.4) }
+    pen.global_alpha = if lasting.has(curtain) { rise } else { 0.3 }
+    bubbles.draw_curtain(pen, sea, curtain, shown[i + 1..], after.turn, timing.time)
+  }
+
+  pen.global_alpha = 0.5
+  for curtain in planned {
+    bubbles.draw_curtain(pen, sea, curtain, [], after.turn, timing.time)
   }
 
   pen.global_alpha = 1.0

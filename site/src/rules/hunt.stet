@@ -22,6 +22,11 @@ pub type Hunt {
   claim every curtain in @position.curtains {
     curtain.blown_on <= @position.turn < curtain.blown_on + curtain_turns
   }
+  claim every newer in 0..@position.curtains.size {
+    every older in 0..newer {
+      @position.curtains[older].blown_on <= @position.curtains[newer].blown_on
+    }
+  }
   claim @outcome is not none or @position.turn < @position.breath
   claim 0 <= @position.turn <= @position.breath
   // The story leads up to the present, and at each step of it the cloud had the school in it.

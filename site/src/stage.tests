@@ -1,0 +1,102 @@
+// What the canvas says of the curtains, read back from its pixels. In the Drop-off, the whale
+// begins at (-1,2), and the cells four steps east of it are (3,0), (3,1), (3,2), (2,3) and (1,4).
+import test_tabs
+import ./helpers { Player, settle }
+import ./picture/layout { border_between, center_of }
+
+with test_tabs
+
+// Each border of the water once, in reading order.
+fn borders(player: Player) -> List<(Cell, Cell)> {
+  water = player.sea.water
+  water.keys().flat_map(cell => {
+    others = cell.neighbors()
+      .filter(it => not water.has(it) or (it.row, it.column) > (cell.row, cell.column))
+    others.map(other => (cell, other))
+  })
+}
+
+// The borders that have a line of bubbles. It looks to each side of the middle, where arrows go.
+fn bubbling_borders(player: Player) -> List<(Cell, Cell)> {
+  settle()
+  borders(player).filter(((a, b)) => {
+    (start, end) = border_between(a, b)
+    [0.2, 0.8].all(share => {
+      color = player.color_at(start.toward(end, share))
+      color.r > 110 and color.b > 160
+    })
+  })
+}
+
+fn is_lit(player: Player, center: Point, x: F64, y: F64) -> Bool {
+  player.color_at(center + Point { x, y }).g > 100
+}
+
+// A badge is a dark disc with a bright rim.
+fn has_badge(player: Player, center: Point) -> Bool {
+  [(1.0, 0.0), (-1.0, 0.0), (0.0, 1.0), (0.0, -1.0)].all(((x, y)) => {
+    is_lit(player, center, 17.0 * x, 17.0 * y) and not is_lit(player, center, 13.0 * x, 13.0 * y)
+  })
+}
+
+// Tells 1, 2 and 3 from each other and from other digits, by where their strokes are.
+fn digit_at(player: Player, center: Point) -> Int? {
+  stem = is_lit(player, center, 0.0, -3.0)
+  upper_right = is_lit(player, center, 3.5, -3.5)
+  left = is_lit(player, center, -4.0, -0.5)
+  lower_left = is_lit(player, center, -2.5, 4.0)
+  lower_right = is_lit(player, center, 3.8, 3.0)
+  match (stem, upper_right, left, lower_left, lower_right) {
+    (true, false, false, _, false) => 1
+    (false, true, false, true, false) => 2
+    (false, true, false, _, true) => 3
+    else => none
+  }
+}
+
+// Each countdown on the canvas, with the cell that it's beside.
+fn countdowns(player: Player) -> List<(Cell, Int?)> {
+  settle()
+  borders(player).filter_map(((a, b)) => {
+    center = center_of(a).toward(center_of(b), 0.5)
+    if has_badge(player, center) { (a, digit_at(player, center)) } else { none }
+  })
+}
+
+test "a curtain counts down from three, by calls and swims alike, and then it's gone" {
+  set_time_limit(180s)
+  player = Player(3, 7)
+  player.play([:blow(Cell(3, 2))])
+  expect countdowns(player) == [(Cell(3, 0), 3)]
+  player.play([:call])
+  expect countdowns(player) == [(Cell(3, 0), 2)]
+  player.play([:swim(Cell(0, 2))])
+  expect countdowns(player) == [(Cell(3, 0), 1)]
+  player.play([:call])
+  expect countdowns(player).is_empty() and bubbling_borders(player).is_empty()
+}
+
+test "a new curtain doesn't hide the countdown of one that's about to burst" {
+  set_time_limit(180s)
+  player = Player(3, 7)
+  player.play([:blow(Cell(3, 2)), :call, :call])
+
+  // This one covers all of the first but the part behind (1,4). A preview shows the same.
+  player.press_key_for(:blow(Cell(3, 1)))
+  player.hover(Cell(3, 1))
+  expect countdowns(player) == [(Cell(3, 0), 3), (Cell(1, 4), 1)]
+  player.pick(Cell(3, 1))
+  expect countdowns(player) == [(Cell(3, 0), 3), (Cell(1, 4), 1)]
+}
+
+test "bubbles are painted on just the borders that a curtain closes" {
+  set_time_limit(180s)
+  player = Player(3, 7)
+  player.play([:blow(Cell(2, 2))])
+  expect bubbling_borders(player) == [
+    (Cell(2, 0), Cell(3, -1)), (Cell(2, 0), Cell(3, 0)), (Cell(3, 0), Cell(2, 1)),
+    (Cell(2, 1), Cell(3, 1)), (Cell(3, 1), Cell(2, 2)), (Cell(2, 2), Cell(3, 2)),
+    (Cell(2, 2), Cell(2, 3)), (Cell(1, 3), Cell(2, 3)), (Cell(1, 3), Cell(1, 4)),
+    (Cell(0, 4), Cell(1, 4)), (Cell(0, 4), Cell(0, 5)),
+  ]
+}
