@@ -1,4 +1,4 @@
-import test_tabs { wait }
+import test_tabs { TestColor, wait }
 import ./helpers { Player, settle }
 import ./rules/cell { Cell }
 
@@ -75,4 +75,42 @@ test "hunting again in the middle of a replay starts clean" {
   player.tab.click("Hunt again")
   expect player.glowing_cells(Cell(0, 2)) == player.sea.haunts.keys()
   expect player.turns_taken() == 0 and player.news() == helpers.opening(11)
+}
+
+test "until it's over, no cell or border of the picture gives the school away" {
+  set_time_limit(120s)
+  var looks = List<List<TestColor>>()
+  for seed in [1, 4] {
+    player = Player(1, seed)
+
+    // Nothing sways then, so two pictures of the same thing are the same to the pixel.
+    player.tab.set_reduced_motion(true)
+    player.play([:call, :swim(Cell(0, 3))])
+    settle()
+    looks.push(player.sea.water.keys().flat_map(cell => {
+      [cell, cell.toward(:northeast), cell.toward(:east), cell.toward(:southeast)].map(
+        other => player.color_between(cell, other)
+      )
+    }))
+
+    player.tab.close()
+  }
+
+  expect looks[0] == looks[1] and Set.of(looks[0]).size > 10
+}
+
+test "the replay names each move, and a curtain shares its turn with the move after it" {
+  player = Player(3, 7)
+  player.play([:swim(Cell(0, 2)), :blow(Cell(1, 2)), :lunge(Cell(1, 2))])
+  captions = [0, 1, 2, 3].flat_map(step => {
+    player.tab.type("Move", "{step}")
+    player.reads(".replay p")
+  })
+
+  expect captions == [
+    "The hunt begins. The cloud has 14 cells.",
+    "Turn 1: you swim. The cloud has 14 cells.",
+    "Turn 2: you blow a curtain. The cloud has 14 cells.",
+    "Turn 2: you lunge. The cloud has 14 cells.",
+  ]
 }

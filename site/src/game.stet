@@ -30,6 +30,12 @@ pub live shown_trail: List<Cell> = match @hunt.story() {
   none => []
 }
 
+// The picture shows the hunt as it stands, or once it's over, the step that the replay has come to.
+tested claim match @hunt.story() {
+  none => @change.after == @hunt.position and @shown_trail.is_empty()
+  some(story) => @change.after == story[@shown_step].position and @change.move == story[@shown_step].move
+}
+
 fn first_deal() -> Deal {
   Deal.from_query(router.query("level"), router.query("seed"))
     else Deal.at_random(progress.first_level_to_win())

@@ -3,6 +3,7 @@
 import test_tabs
 import ./helpers { Player, settle }
 import ./picture/layout { border_between, center_of }
+import ./rules/position { Move }
 
 with test_tabs
 
@@ -99,4 +100,28 @@ test "bubbles are painted on just the borders that a curtain closes" {
     (Cell(2, 2), Cell(2, 3)), (Cell(1, 3), Cell(2, 3)), (Cell(1, 3), Cell(1, 4)),
     (Cell(0, 4), Cell(1, 4)), (Cell(0, 4), Cell(0, 5)),
   ]
+}
+
+// A replay also shows the real school, which here is at (3,2), and lights up the cells round it.
+fn curtains_and_cloud(player: Player, whale: Cell) -> (List<(Cell, Int?)>, List<Cell>) {
+  (countdowns(player), player.glowing_cells(whale).filter(cell => cell.steps_to(Cell(3, 2)) > 1))
+}
+
+test "the replay shows each step's curtains and cloud as they were when it was played" {
+  set_time_limit(300s)
+  player = Player(3, 7)
+  whale = Cell(0, 2)
+  var seen = List<(List<(Cell, Int?)>, List<Cell>)>()
+  for move in [Move.swim(whale), :blow(Cell(3, 2)), :call] {
+    player.play([move])
+    seen.push(curtains_and_cloud(player, whale))
+  }
+
+  // The last of these calls drives the school into the deep.
+  player.play([:call, :call, :call, :call, :call])
+  expect seen[0] != seen[1] and seen[1].0 != seen[2].0 and seen[1].1 != seen[2].1
+  for step in reverse 1..=3 {
+    player.tab.type("Move", "{step}")
+    expect curtains_and_cloud(player, whale) == seen[step - 1]
+  }
 }
