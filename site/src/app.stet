@@ -7,8 +7,17 @@ import ./game
 import ./help { Help }
 import ./keyboard
 import ./panel { Panel }
+import ./rules/hunt { Hunt }
+import ./rules/old_whale
 import ./sound
 import ./stage { Stage }
+
+// Every move is a real one, so the page can't find the school by trying moves on a copy of the
+// hunt.
+claim never uses Hunt.play except [game.play]
+
+// Every hint goes through the one function that counts it against the third star.
+claim never uses old_whale.advise except [game.ask_old_whale]
 
 var shows_chart = false
 var shows_help = false

@@ -33,7 +33,8 @@ pub live shown_trail: List<Cell> = match @hunt.story() {
 // The picture shows the hunt as it stands, or once it's over, the step that the replay has come to.
 tested claim match @hunt.story() {
   none => @change.after == @hunt.position and @shown_trail.is_empty()
-  some(story) => @change.after == story[@shown_step].position and @change.move == story[@shown_step].move
+  some(story) =>
+    @change.after == story[@shown_step].position and @change.move == story[@shown_step].move
 }
 
 fn first_deal() -> Deal {
