@@ -45,3 +45,11 @@ test "after an opening call in the Narrows or the Skerries, her hints lead to a 
 test "no two levels share a name, which their stars are saved under" {
   expect Set.of(levels.map(level => level.name)).size == levels.size
 }
+
+test "the whale and every school begin in water, in different cells, and can meet" {
+  sea = levels[each(0..levels.size)].sea
+  expect not sea.haunts.is_empty() and not sea.haunts.has(sea.whale_start)
+  expect not sea.water.any(cell => sea.deep.has(cell))
+  expect Set.of(sea.swimming_steps(sea.whale_start).keys()) == sea.water
+  expect sea.haunts.all(cell => sea.water.has(cell))
+}
