@@ -112,12 +112,15 @@ fn stations_from(position: Position) -> List<Station> {
   var seen = Set.of([position.whale]), next = 0
   while next < stations.size and stations[next].swims + 1 < position.turns_left() {
     decreases position.cloud.sea.water.count(it => not seen.has(it)) + stations.size - next
+    invariant seen.has(position.whale) and every it in stations { is_open(position, it) }
 
     from = stations[next]
     next += 1
+    prove is_open(position, from)
     spec most = stations.size + position.cloud.sea.water.count(it => not seen.has(it))
     for cell in from.cell.within(2) {
       invariant stations.size + position.cloud.sea.water.count(it => not seen.has(it)) <= most
+      invariant seen.has(position.whale) and every it in stations { is_open(position, it) }
 
       if seen.has(cell) or not position.cloud.sea.is_in_reach(from.cell, cell) { continue }
       seen.add(cell)
@@ -169,7 +172,13 @@ fn first_move_of_strike(position: Position, stations: [Station]) -> Move? {
 
       if not sea.is_in_reach(station.cell, prey) { continue }
       if call_from(position, station).corners(sea, prey) {
+        prove if station.first_swim is none { position.refusal(:lunge(prey)) is none }
         return station.first_swim else Move.lunge(prey)
+      }
+
+      // A curtain that she had just blown there would have cornered it.
+      prove if station.first_swim is none {
+        not position.curtains.has(position.curtain_behind(prey))
       }
 
       if position.curtains_left > 0 { return station.first_swim else Move.blow(prey) }
