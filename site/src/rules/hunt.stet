@@ -97,6 +97,12 @@ pub fn Hunt.play(edit self, move: Move) {
     @position.cloud.clues == before.cloud.clues
   }
 
+  // The echo tells how far off the school was before it fled.
+  claim if succeeds and move == :call and @position.cloud.clues.last() is some(clue) {
+    steps = before.whale.steps_to(old @school)
+    (clue.answer.echo == :near) == (steps <= 2) and (clue.answer.echo == :far) == (steps >= 5)
+  }
+
   // Every move but a curtain takes one turn, and a curtain stands until its turns are up.
   claim if succeeds {
     @position.turn == before.turn + if move is :blow(_) { 0 } else { 1 }
