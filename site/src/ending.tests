@@ -114,3 +114,13 @@ test "the replay names each move, and a curtain shares its turn with the move af
     "Turn 2: you lunge. The cloud has 14 cells.",
   ]
 }
+
+test "a catch leaves one cell in the cloud, and a miss takes out the cell that was struck" {
+  set_time_limit(120s)
+  (seed, cells) = each((4, "1 cell"), (1, "2 cells"))
+  player = Player(1, seed)
+  player.chase_east()
+  expect player.reads(".replay p") == ["Turn 6: you lunge. The cloud has {cells}."]
+  player.tab.type("Move", "5")
+  expect player.reads(".replay p") == ["Turn 5: you call. The cloud has 3 cells."]
+}
