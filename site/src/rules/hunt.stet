@@ -46,6 +46,22 @@ spec fn is_next_on_trail(before: Step, after: Step) -> Bool {
     }
 }
 
+// Where a move would leave a school that's in this cell.
+spec fn moved_by(move: Move, before: Position, school: Cell) -> Cell {
+  call = Call { whale: before.whale, curtains: before.curtains }
+  if move == :call { call.startle(before.cloud.sea, school) } else { school }
+}
+
+// Whether a move would turn out the same for the player, with the school in either of two cells.
+spec fn turns_out_alike(move: Move, before: Position, a: Cell, b: Cell) -> Bool {
+  call = Call { whale: before.whale, curtains: before.curtains }
+  match move {
+    :call => call.answer_from(before.cloud.sea, a) == call.answer_from(before.cloud.sea, b)
+    :lunge(cell) => (a == cell) == (b == cell)
+    :swim(_) | :blow(_) => true
+  }
+}
+
 pub fn Hunt.new(sea: Sea, school: Cell, breath: Int, curtains: Int) -> Hunt {
   require sea.haunts.has(school) and breath > 0
   claim result.school == school and result.position.cloud.clues.is_empty()
@@ -84,6 +100,20 @@ pub fn Hunt.play(edit self, move: Move) {
   claim every curtain in before.curtains {
     not curtain.borders().has((old @school, @school))
       and not curtain.borders().has((@school, old @school))
+  }
+
+  // Whatever the move, the cloud keeps just the schools that the player can't tell from the real
+  // one.
+  claim every from in before.cloud.cells {
+    if succeeds and turns_out_alike(move, before, from, old @school) {
+      @position.cloud.cells.has(moved_by(move, before, from))
+    }
+  }
+
+  claim every cell in @position.cloud.cells {
+    fails or any from in before.cloud.cells {
+      turns_out_alike(move, before, from, old @school) and moved_by(move, before, from) == cell
+    }
   }
 
   // The cloud's clues are the calls that were made, with the answers that the school really gave.
