@@ -111,7 +111,7 @@ test "the replay names each move, and a curtain shares its turn with the move af
     "The hunt begins. The cloud has 14 cells.",
     "Turn 1: you swim. The cloud has 14 cells.",
     "Turn 2: you blow a curtain. The cloud has 14 cells.",
-    "Turn 2: you lunge. The cloud has 14 cells.",
+    "Turn 2: you lunge. The cloud has 13 cells.",
   ]
 }
 

@@ -95,8 +95,8 @@ test "starting over forgets a hint, and the new school can be caught by its echo
     } else {
       news = player.news()
       hunts.retain(
-        hunt => hunt.position.cloud.clues.last() is some(clue)
-          and news.contains(clue.answer.echo.name)
+        hunt => hunt.position.cloud.last_sounding() is some(sounding)
+          and news.contains(sounding.answer.echo.name)
       )
     }
   }

@@ -17,7 +17,7 @@ pub fn toggle() { @setting.set(not @is_on) }
 pub fn play(move: Move, hunt: Hunt) {
   if not @is_on { return }
   match move {
-    :call => if hunt.position.cloud.clues.last() is some(clue) { sing(clue.answer.echo) }
+    :call => if hunt.position.cloud.last_sounding() is some(heard) { sing(heard.answer.echo) }
     :swim(_) => tone(0.0, 0.6, 130.0, 80.0)
     :lunge(_) => tone(0.0, 0.7, 70.0, 220.0)
     :blow(_) => for i, pitch in [420.0, 610.0, 350.0, 720.0, 500.0, 830.0] {

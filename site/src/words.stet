@@ -2,7 +2,7 @@
 import ./controls { Tool }
 import ./rules/call { Echo }
 import ./rules/curtain { curtain_range, curtain_turns }
-import ./rules/hunt { Outcome }
+import ./rules/hunt { Hunt, Outcome }
 import ./rules/old_whale { Advice }
 import ./rules/position { Move, Position, Refusal }
 
@@ -17,8 +17,8 @@ pub fn report(move: Move?, position: Position) -> Text {
   size = position.cloud.cells.size
   news = match move {
     none => return "The school hides in one of {size} glowing cells. {opening_advice(position)}"
-    some(:call) if position.cloud.clues.last() is some(clue) =>
-      "The echo was {clue.answer.echo.name}. "
+    some(:call) if position.cloud.last_sounding() is some(sounding) =>
+      "The echo was {sounding.answer.echo.name}. "
     some(:blow(_)) => "A curtain rises, and will stand for {curtain_turns} turns. "
     else => ""
   }
@@ -93,9 +93,9 @@ pub table headline(outcome: Outcome) -> Str {
   :out_of_breath => "Out of breath"
 }
 
-pub fn verdict(outcome: Outcome, position: Position) -> Text {
-  turns = position.turn.with_noun("turn", "turns")
-  size = position.cloud.cells.size
+pub fn verdict(outcome: Outcome, hunt: Hunt) -> Text {
+  turns = hunt.position.turn.with_noun("turn", "turns")
+  size = hunt.cloud_before_last_move().cells.size
   match outcome {
     :caught if size == 1 => "You knew just where they were, and caught them in {turns}."
     :caught => "You gambled on one cell of {size}, and caught them in {turns}."

@@ -1,4 +1,3 @@
-import ./rules/hunt { Hunt }
 import ./rules/levels { levels }
 import ./rules/sea { Sea }
 

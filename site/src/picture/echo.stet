@@ -1,7 +1,7 @@
 // The sound of a call, and the rings that its echoes are measured by.
 import browser
 import ../rules/call { Call }
-import ../rules/cloud { Clue }
+import ../rules/cloud { Sounding }
 import ../rules/sea { Sea }
 import ./herring { ink_of }
 import ./ink { Ink, Pen }
@@ -24,8 +24,8 @@ pub fn draw_ranges(pen: Pen, sea: Sea, call: Call) {
 }
 
 // Ripples spread from the whale, and the echo's name floats up.
-pub fn draw_call(pen: Pen, clue: Clue, timing: Timing) {
-  whale = center_of(clue.call.whale)
+pub fn draw_call(pen: Pen, sounding: Sounding, timing: Timing) {
+  whale = center_of(sounding.call.whale)
   for ripple in 0..4 {
     age = timing.age - 0.11 * F64(ripple)
     if not (0.0 < age < 1.0) { continue }
@@ -35,6 +35,7 @@ pub fn draw_call(pen: Pen, clue: Clue, timing: Timing) {
 
   pen.global_alpha = timing.between(0.1, 0.35) - timing.between(1.3, 1.8)
   at = whale - Point { y: 45.0 + 15.0 * timing.between(0.0, 1.8) }
-  ink.write(pen, clue.answer.echo.name, at, "italic 46px Georgia, serif", ink_of(clue.answer.echo))
+  echo = sounding.answer.echo
+  ink.write(pen, echo.name, at, "italic 46px Georgia, serif", ink_of(echo))
   pen.global_alpha = 1.0
 }

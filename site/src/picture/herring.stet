@@ -3,7 +3,7 @@ import browser
 import math { tau }
 import ../rules/call { Call, Echo }
 import ../rules/cell { Cell }
-import ../rules/cloud { Cloud, Clue }
+import ../rules/cloud { Cloud, Sounding }
 import ./ink { Ink, Pen, scatter }
 import ./layout { Point, cell_radius, center_of }
 import ./timing { Timing }
@@ -33,13 +33,13 @@ pub fn draw_cloud(pen: Pen, cloud: Cloud, call: Call, time: F64) {
 
 // Plays out a call on the cloud as it was before. The cells that the echo rules out fade away, and
 // then the rest take fright.
-pub fn draw_fright(pen: Pen, cloud: Cloud, clue: Clue, timing: Timing) {
+pub fn draw_fright(pen: Pen, cloud: Cloud, sounding: Sounding, timing: Timing) {
   for cell in cloud.cells {
-    if clue.call.answer_from(cloud.sea, cell) == clue.answer {
-      draw_ghost(pen, cloud, clue.call, cell, timing.flight(), timing.time)
+    if sounding.call.answer_from(cloud.sea, cell) == sounding.answer {
+      draw_ghost(pen, cloud, sounding.call, cell, timing.flight(), timing.time)
     } else {
       pen.global_alpha = 1.0 - timing.between(0.1, 0.55)
-      draw_ghost(pen, cloud, clue.call, cell, 0.0, timing.time)
+      draw_ghost(pen, cloud, sounding.call, cell, 0.0, timing.time)
       pen.global_alpha = 1.0
     }
   }

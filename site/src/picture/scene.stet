@@ -1,7 +1,7 @@
 // Everything that's on the canvas, in the order that it's painted.
 import browser
 import ../rules/cell { Cell }
-import ../rules/cloud { Clue }
+import ../rules/cloud { Sounding }
 import ../rules/curtain { Curtain }
 import ../rules/hunt { Outcome }
 import ../rules/position { Move, Position }
@@ -65,16 +65,16 @@ pub fn Scene.draw(self, pen: Pen, size: Point, heading: F64, timing: Timing) {
   @draw_curtains(pen, timing)
   @draw_truth(pen, timing)
   if @hint is some(cell) { draw_hint(pen, center_of(cell), timing.time) }
-  if @new_clue() is some(clue) { echo.draw_call(pen, clue, timing) }
+  if @new_sounding() is some(sounding) { echo.draw_call(pen, sounding, timing) }
 }
 
-fn Scene.new_clue(self) -> read Clue? {
-  if @change.move == :call { @change.after.cloud.clues.last() } else { none }
+fn Scene.new_sounding(self) -> read Sounding? {
+  if @change.move == :call { @change.after.cloud.last_sounding() } else { none }
 }
 
 fn Scene.draw_cloud(self, pen: Pen, timing: Timing) {
-  if @new_clue() is some(clue) and timing.flight() < 1.0 {
-    herring.draw_fright(pen, @change.before.cloud, clue, timing)
+  if @new_sounding() is some(sounding) and timing.flight() < 1.0 {
+    herring.draw_fright(pen, @change.before.cloud, sounding, timing)
   } else if @ending is none {
     herring.draw_cloud(pen, @change.after.cloud, @change.after.call_after(@aim), timing.time)
   }

@@ -3,15 +3,28 @@ import ./call { Answer, Call, Echo }
 import ./cell { Cell }
 import ./sea { Sea }
 
-pub data Clue { call: Call, answer: Answer }
+pub data Sounding { call: Call, answer: Answer }
 
-// Where a school that began at `haunt` would be now. It's none if that school would have answered
-// some call differently.
+// A move that told the player something. A swim or a curtain tells them nothing.
+pub type Clue = call(Sounding) | lunge(cell: Cell, is_catch: Bool)
+
+// Where the clue's move would have left a school that was in this cell. It's none if the move would
+// then have turned out differently.
+spec fn Clue.leaves(self, sea: Sea, school: Cell) -> Cell? {
+  match self {
+    :call(Sounding { call, answer }) => if call.answer_from(sea, school) == answer {
+      call.startle(sea, school)
+    } else {
+      none
+    }
+    :lunge(cell, is_catch) => if (school == cell) == is_catch { school } else { none }
+  }
+}
+
+// Where a school that began at `haunt` would be now. It's none if it doesn't fit some clue.
 pub spec fn follow(sea: Sea, haunt: Cell, clues: [Clue]) -> Cell? {
   clue = clues.last() else return haunt
-  before = try follow(sea, haunt, clues[..clues.size - 1])
-  if clue.call.answer_from(sea, before) != clue.answer { return none }
-  clue.call.startle(sea, before)
+  clue.leaves(sea, try follow(sea, haunt, clues[..clues.size - 1]))
 }
 
 pub type Cloud {
@@ -32,13 +45,20 @@ pub fn Cloud.new(sea: Sea) -> Cloud { Cloud { sea, clues: [], cells: sea.haunts 
 pub fn Cloud.learn(edit self, clue: Clue) {
   claim identical(@sea, old @sea) and @clues == old @clues + [clue]
   claim every cell in old @cells {
-    if clue.call.answer_from(@sea, cell) == clue.answer {
-      @cells.has(clue.call.startle(@sea, cell))
-    }
+    if clue.leaves(@sea, cell) is some(after) { @cells.has(after) }
   }
 
-  @cells = clue.call.narrow(@sea, @cells, clue.answer)
+  @cells = match clue {
+    :call(Sounding { call, answer }) => call.narrow(@sea, @cells, answer)
+    :lunge(struck, is_catch) => @cells.filter(cell => (cell == struck) == is_catch)
+  }
+
   @clues.push(clue)
+}
+
+// The latest clue, if that was a call.
+pub fn Cloud.last_sounding(self) -> read Sounding? {
+  if @clues.last() is some(:call(sounding)) { sounding } else { none }
 }
 
 pub fn Cloud.is_sure(self) -> Bool { @cells.size == 1 }

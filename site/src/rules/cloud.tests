@@ -3,7 +3,7 @@ const from_the_end = Call { whale: Cell(0, 0), curtains: [] }
 
 fn after(echo: Echo, has_dived: Bool) -> List<Cell> {
   var cloud = Cloud(channel)
-  cloud.learn(Clue { call: from_the_end, answer: Answer { echo, has_dived } })
+  cloud.learn(:call(Sounding { call: from_the_end, answer: Answer { echo, has_dived } }))
   cloud.cells.keys()
 }
 

@@ -1,4 +1,4 @@
-// Random play, for the tests that draw their own hunts.
+// What the tests of the rules share, which is mostly random play.
 import random
 import ./cell { Cell }
 import ./hunt { Hunt }
@@ -11,6 +11,10 @@ pub fn random_move(edit rng: random.Rng, whale: Cell) -> Move {
     1 => :blow(rng.choice(whale.within(4)) else whale)
     else => :call
   }
+}
+
+pub fn is_sure_catch(hunt: Hunt) -> Bool {
+  hunt.outcome == :caught and hunt.cloud_before_last_move().is_sure()
 }
 
 // A hunt that's still going on after some random moves. A move is skipped if it's refused, or if it

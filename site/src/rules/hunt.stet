@@ -1,7 +1,7 @@
 // One hunt, from the first call to the lunge. Only this file knows where the school is.
 import ./call { Call }
 import ./cell { Cell }
-import ./cloud { Cloud, Clue }
+import ./cloud { Cloud, Clue, Sounding }
 import ./curtain { Curtain, curtain_turns }
 import ./position { Move, Position, Refusal }
 import ./sea { Sea }
@@ -83,6 +83,11 @@ pub fn Hunt.story(self) -> [Step]? {
   if @outcome is none { none } else { @steps[..] }
 }
 
+// A lunge is judged by this, which is what the player knew when they made it.
+pub fn Hunt.cloud_before_last_move(self) -> read Cloud {
+  @steps[max(@steps.size - 2, 0)].position.cloud
+}
+
 // Fails with a Refusal if the move isn't allowed.
 pub fn Hunt.play(edit self, move: Move) {
   spec before = old @position
@@ -116,21 +121,25 @@ pub fn Hunt.play(edit self, move: Move) {
     }
   }
 
-  // The cloud's clues are the calls that were made, with the answers that the school really gave.
+  // The cloud's clues are the calls and the lunge that were made, as they really turned out.
   claim identical(@position.cloud.sea, before.cloud.sea)
   claim if succeeds and move == :call {
     call = Call { whale: before.whale, curtains: before.curtains }
-    clue = Clue { call, answer: call.answer_from(before.cloud.sea, old @school) }
+    clue = Clue.call(Sounding { call, answer: call.answer_from(before.cloud.sea, old @school) })
     @position.cloud.clues == before.cloud.clues + [clue]
       and @school == call.startle(before.cloud.sea, old @school)
+  } else if succeeds and move is :lunge(cell) {
+    @position.cloud.clues == before.cloud.clues + [Clue.lunge(cell, @outcome == :caught)]
   } else {
     @position.cloud.clues == before.cloud.clues
   }
 
   // The echo tells how far off the school was before it fled.
-  claim if succeeds and move == :call and @position.cloud.clues.last() is some(clue) {
+  claim if succeeds and move == :call {
     steps = before.whale.steps_to(old @school)
-    (clue.answer.echo == :near) == (steps <= 2) and (clue.answer.echo == :far) == (steps >= 5)
+    @position.cloud.last_sounding() is some(Sounding { answer, .. })
+      and (answer.echo == :near) == (steps <= 2)
+      and (answer.echo == :far) == (steps >= 5)
   }
 
   // Every move but a curtain takes one turn, and a curtain stands until its turns are up.
@@ -184,8 +193,9 @@ pub fn Hunt.play(edit self, move: Move) {
   claim if succeeds and move is :lunge(_) and before.cloud.cells.size == 1 { @outcome == :caught }
   claim if succeeds { (@outcome == :caught) == (move == :lunge(@school)) }
 
-  // Only a call changes the cloud, so a lunge is judged by what the player knew before it.
-  claim if move != :call { identical(@position.cloud, before.cloud) }
+  // A swim or a curtain leaves the cloud alone, and a lucky catch can't pass for a sure one.
+  claim if move is :swim(_) | :blow(_) { identical(@position.cloud, before.cloud) }
+  claim if succeeds { identical(@cloud_before_last_move(), before.cloud) }
 
   // A hunt ends just by a lunge, a dive or the last breath, and the first two come before the
   // third.
@@ -205,13 +215,14 @@ pub fn Hunt.play(edit self, move: Move) {
       call = @position.next_call()
       answer = call.answer_from(@position.cloud.sea, @school)
       @school = call.startle(@position.cloud.sea, @school)
-      @position.cloud.learn(Clue { call, answer })
+      @position.cloud.learn(:call(Sounding { call, answer }))
       if answer.has_dived { @outcome = :dived }
     }
     :swim(cell) => @position.whale = cell
     :blow(cell) => @position.blow(cell)
     :lunge(cell) => {
       @position.whale = cell
+      @position.cloud.learn(:lunge(cell, cell == @school))
       @outcome = if cell == @school { :caught } else { :missed }
     }
   }

@@ -65,6 +65,7 @@ fn Model.play(edit self, sea: Sea, move: Move) {
     :swim(cell) => @whale = cell
     :lunge(cell) => {
       @whale = cell
+      @ghosts = if cell == @school { [cell] } else { @ghosts.filter(ghost => ghost != cell) }
       @outcome = if @whale == @school { :caught } else { :missed }
     }
     :blow(middle) => return @blow(middle)

@@ -1,3 +1,4 @@
+import ./helpers { is_sure_catch }
 import ./hunt { Hunt }
 import ./old_whale
 
@@ -26,7 +27,7 @@ test "wherever the school begins, it can be caught for sure within par" {
   level = levels[each(0..levels.size)]
   hunts = finish_all(level.sea.haunts.map(haunt => level.begin(haunt)))
   expect hunts.size == level.sea.haunts.size
-  expect hunts.all(hunt => hunt.outcome == :caught and hunt.position.cloud.is_sure())
+  expect hunts.all(hunt => is_sure_catch(hunt))
   expect hunts.map(hunt => hunt.position.turn).max() == level.par
 }
 
@@ -39,7 +40,7 @@ test "after an opening call in the Narrows or the Skerries, her hints lead to a 
 
   hunts = finish_all(called.filter(hunt => hunt.outcome is none))
   expect hunts.size == schools
-  expect hunts.count(hunt => hunt.outcome == :caught and hunt.position.cloud.is_sure()) == schools
+  expect hunts.count(hunt => is_sure_catch(hunt)) == schools
 }
 
 test "no two levels share a name, which their stars are saved under" {

@@ -1,5 +1,5 @@
 import random
-import ./helpers { wander }
+import ./helpers { is_sure_catch, wander }
 import ./hunt { Hunt }
 import ./levels { levels }
 
@@ -97,10 +97,8 @@ test "she neither gambles nor gives up while a safe call could still be made" (s
   for level in levels.filter(level => not level.sea.deep.is_empty()) {
     start = wander(edit rng, level, breath: level.breath(), tries: 1 + rng.below(5))
     var hunt = copy start
-    _ = follow_until_call(edit hunt)
-    has_called = hunt.position.cloud.clues.size > start.position.cloud.clues.size
-    is_sure_catch = hunt.outcome == :caught and hunt.position.cloud.is_sure()
-    expect has_called or is_sure_catch or not can_call_somewhere(start)
+    has_called = follow_until_call(edit hunt).any(advice => advice.move == :call)
+    expect has_called or is_sure_catch(hunt) or not can_call_somewhere(start)
   }
 }
 
@@ -111,7 +109,8 @@ test "her advice is called a guess just when it leads straight to a gamble" (see
     // She gambles most when she's short of breath.
     var hunt = wander(edit rng, level, breath: 1 + rng.below(8), tries: rng.below(8))
     taken = follow_until_call(edit hunt)
-    has_gambled = hunt.outcome is some(:caught | :missed) and hunt.position.cloud.cells.size > 1
+    has_gambled =
+      hunt.outcome is some(:caught | :missed) and hunt.cloud_before_last_move().cells.size > 1
     expect taken.all(advice => advice.is_guess == has_gambled)
   }
 }
