@@ -88,6 +88,16 @@ test "a finger previews with one tap, and moves with a second on the same cell" 
   expect player.turns_taken() == 1
 }
 
+test "after a change of tool, a finger's first tap is still only a preview" {
+  set_time_limit(120s)
+  player = Player(1, 0)
+  player.pick(Cell(2, 2))
+  player.tap(Cell(3, 0))
+  player.tab.tap("Lunge")
+  player.tap(Cell(3, 0))
+  expect player.news() == "This is only a preview. Tap the same cell again to do it."
+}
+
 test "starting over puts the tool away, and restores the curtains" {
   player = Player(3, 7)
   player.tab.click("Curtain ×3")
