@@ -1,11 +1,13 @@
 // app.tests has a map of the Cove. In the Drop-off, the whale begins at (-1,2), and the haunts in
 // its row are (1,2) to (4,2), with the deep at (6,2).
+import random
 import test_tabs { css }
 import ./deal { Deal }
 import ./helpers { Player, settle }
 import ./picture/layout { Point, center_of }
 import ./rules/call { Echo }
 import ./rules/old_whale
+import ./rules/position { Position }
 
 with test_tabs
 
@@ -96,6 +98,51 @@ test "after a change of tool, a finger's first tap is still only a preview" {
   player.tab.tap("Lunge")
   player.tap(Cell(3, 0))
   expect player.news() == "This is only a preview. Tap the same cell again to do it."
+}
+
+// Whether the page shows this position, and previews just this move.
+fn expect_page_at(player: Player, position: Position, previewed: Move?) {
+  expect player.turns_taken() == position.turn
+  expect player.tab.is_visible("Curtain ×{position.curtains_left}")
+  expect player.news().starts_with("This is only a preview.") == (previewed is not none)
+  call = position.call_after(previewed)
+  expect player.reads(".forecast b")
+    == Echo.all.map(echo => "{position.cloud.count_echoing(call, echo)} {echo.name}")
+}
+
+test "whatever came before, a finger moves just by a second tap on a move that's called a preview" {
+  set_time_limit(300s)
+  var rng = random.new(each(1, 2, 3))
+  player = Player(3, 7, width: 700, height: 480)
+
+  // A second copy of the hunt tells what each tap should do.
+  var hunt = Deal { level: 3, seed: 7 }.begin(), previewed: Move? = none, cell = Cell(1, 2)
+  for _ in 0..30 {
+    if rng.below(3) == 0 {
+      player.tab.tap(css(".tools button:nth-child({1 + rng.below(3)})"))
+      previewed = none
+    } else {
+      if rng.below(3) == 0 { cell = Cell(rng.below(4), 2) }
+      move: Move = match player.tool() {
+        "Swim" => :swim(cell)
+        "Lunge" => :lunge(cell)
+        else => :blow(cell)
+      }
+
+      player.tap(cell)
+      if previewed == move {
+        hunt.play(move)
+        previewed = none
+      } else {
+        previewed = if hunt.position.refusal(move) is none { move } else { none }
+      }
+    }
+
+    if hunt.outcome is not none { break }
+    expect_page_at(player, hunt.position, previewed)
+  }
+
+  expect player.tab.is_visible("Hunt again") == (hunt.outcome is not none)
 }
 
 test "starting over puts the tool away, and restores the curtains" {
