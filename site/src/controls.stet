@@ -55,9 +55,9 @@ pub fn use_tool_on(cell: Cell) { attempt(@tool.move_at(cell)) }
 
 // A finger can't hover, so its first tap shows what a move would do, and its second makes it.
 pub fn tap(cell: Cell) {
-  is_preview = @cursor != cell and @targets.has(cell)
+  is_second_tap = @notice == :tap_again and @cursor == cell
   @cursor = cell
-  if is_preview { @notice = :tap_again } else { use_tool_on(cell) }
+  if @targets.has(cell) and not is_second_tap { @notice = :tap_again } else { use_tool_on(cell) }
 }
 
 pub fn attempt(move: Move) {

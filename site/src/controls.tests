@@ -95,7 +95,7 @@ test "after a change of tool, a finger's first tap is still only a preview" {
   player = Player(1, 0)
   player.pick(Cell(2, 2))
   player.tap(Cell(3, 0))
-  player.tab.tap("Lunge")
+  if each("button", "key") == "key" { player.tab.press("l") } else { player.tab.tap("Lunge") }
   player.tap(Cell(3, 0))
   expect player.news() == "This is only a preview. Tap the same cell again to do it."
 }

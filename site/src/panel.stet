@@ -88,10 +88,16 @@ view Tools() {
 }
 
 view ToolButton(tool: Tool, children: view()) {
+  // A mouse stops aiming as it leaves the sea. A finger that has come here has left it too.
+  fn press(event: PointerEvent) {
+    if event.touch { controls.point_at(none) }
+    controls.choose(tool)
+  }
+
   <button
     aria-pressed={controls.tool == tool}
     class.idle={controls.targets_of(tool).is_empty()}
-    on.click={controls.choose(tool)}
+    on.click={press(event)}
   >
     children()
   </button>
