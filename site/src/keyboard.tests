@@ -1,5 +1,6 @@
 import test_tabs
 import ./helpers { Player }
+import ./rules/cell { Cell }
 
 with test_tabs
 
@@ -20,6 +21,16 @@ test "holding the key down makes only one call" {
   player.tab.key_repeat("c")
   player.tab.key_up("c")
   expect player.turns_taken() == 1
+}
+
+test "holding H asks for only one hint" {
+  player = Player(1, 1)
+  player.tab.key_down("h")
+
+  // Another hint would put this preview away.
+  player.hover(Cell(2, 2))
+  player.tab.key_repeat("h")
+  expect player.reads(".forecast b") == ["11 near", "0 middling", "0 far"]
 }
 
 test "after a click on Call, an arrow and Enter swim and don't call again" {
