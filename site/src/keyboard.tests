@@ -1,4 +1,4 @@
-import test_tabs
+import test_tabs { css }
 import ./helpers { Player }
 import ./rules/cell { Cell }
 
@@ -31,6 +31,27 @@ test "holding H asks for only one hint" {
   player.hover(Cell(2, 2))
   player.tab.key_repeat("h")
   expect player.reads(".forecast b") == ["11 near", "0 middling", "0 far"]
+}
+
+fn acts_again_when_held(player: Player, key: Str) -> Bool {
+  player.tab.click("Swim")
+  player.tab.focus(css("canvas"))
+  player.tab.key_down(key)
+
+  // With a refusal on show and a cell aimed at, whatever any key does can be read on the page.
+  player.pick(Cell(6, 2))
+  player.hover(Cell(0, 2))
+  before = player.tab.screen()
+  player.tab.key_repeat(key)
+  player.tab.key_up(key)
+  player.tab.screen() != before
+}
+
+test "of all the keys, only the arrows go on acting while they're held" {
+  set_time_limit(180s)
+  player = Player(3, 7, width: 700, height: 480)
+  keys = commands.map(command => Text(command.keys)) + ["enter", "space"]
+  expect keys.filter(key => acts_again_when_held(player, key)) == ["up", "down", "left", "right"]
 }
 
 test "after a click on Call, an arrow and Enter swim and don't call again" {
