@@ -25,8 +25,11 @@ pub fn press(event: KeyEvent) {
   // After a hunt, the arrows belong to the replay's slider.
   if game.hunt.outcome is not none { return }
   shortcut = @listener.press(event, commands) else return
+
+  // Only an arrow repeats. Calls would use up the breath, and hints would freeze the page.
+  if event.repeat and shortcut is not :aim(_) { return }
   match shortcut {
-    :call => if not event.repeat { controls.attempt(:call) }
+    :call => controls.attempt(:call)
     :choose(tool) => controls.choose(tool)
     :hint => controls.ask_for_hint()
     :aim(arrow) => move_cursor(arrow)

@@ -49,7 +49,7 @@ fn click(event: PointerEvent) {
 fn press(event: KeyEvent) {
   if event.key is not "Enter" | " " { return }
   event.prevent_default()
-  if controls.cursor is some(cell) { controls.use_tool_on(cell) }
+  if not event.repeat and controls.cursor is some(cell) { controls.use_tool_on(cell) }
 }
 
 // For people who've asked for less motion, nothing sways and every move is already over.
