@@ -90,6 +90,15 @@ test "a new curtain doesn't hide the countdown of one that's about to burst" {
   expect countdowns(player) == [(Cell(3, 0), 3), (Cell(1, 4), 1)]
 }
 
+test "an older curtain's countdown is on the part that will open, and not on a stub against rock" {
+  set_time_limit(180s)
+  player = Player(4, 7)
+
+  // These make one line down past Seal Rock. The first is its south end, and a stub on the rock.
+  player.play([:blow(Cell(0, 5)), :swim(Cell(0, 2)), :blow(Cell(3, 2))])
+  expect countdowns(player) == [(Cell(3, 0), 3), (Cell(0, 5), 2)]
+}
+
 test "bubbles are painted on just the borders that a curtain closes" {
   set_time_limit(180s)
   player = Player(3, 7)
