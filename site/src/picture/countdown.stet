@@ -17,6 +17,19 @@ pub fn countdown_of(sea: Sea, curtain: Curtain, later: [Curtain], turn: Int) -> 
       and every other in later { not other.separates(inner, outer) }
   }
 
+  // If its bursting would let a school through anywhere, that's where it is, and not against rock.
+  claim every from in sea.water {
+    every to: Cell {
+      if from.steps_to(to) == 1
+          and (sea.water.has(to) or sea.deep.has(to))
+          and curtain.separates(from, to)
+          and every other in later { not other.separates(from, to) } {
+        result is some(Countdown { inner, outer, .. })
+          and every side in [inner, outer] { sea.water.has(side) or sea.deep.has(side) }
+      }
+    }
+  }
+
   // A curtain goes without one only if its bursting would let no school through.
   claim every from in sea.water {
     every to: Cell {
