@@ -36,6 +36,7 @@ test "a preview changes the warning, but not the Call button's red" {
   player.hover(Cell(2, 2))
   expect warning(player) == "After this move, 5 cells would flee into the deep."
   expect not is_call_red(player)
+  expect red_arrows(player) == 5
 }
 
 test "the keys preview the warning too" {

@@ -94,6 +94,9 @@ test "an older curtain's countdown is on the part that will open, and not on a s
   set_time_limit(180s)
   player = Player(4, 7)
 
+  // Here the 3 falls between two whole pixels, which would blur the gaps that it's read by.
+  player.tab.resize(1280, 800, pixel_ratio: 2.0)
+
   // These make one line down past Seal Rock. The first is its south end, and a stub on the rock.
   player.play([:blow(Cell(0, 5)), :swim(Cell(0, 2)), :blow(Cell(3, 2))])
   expect countdowns(player) == [(Cell(3, 0), 3), (Cell(0, 5), 2)]

@@ -7,9 +7,8 @@ import ./countdown { Countdown, countdown_of }
 import ./ink { Ink, Pen, scatter }
 import ./layout { Point, border_between, center_of }
 
-// A curtain thins as it ages, and wears the number of turns that it has left. The `later` curtains
-// are those that were blown after it.
-pub fn draw_curtain(pen: Pen, sea: Sea, curtain: Curtain, later: [Curtain], turn: Int, time: F64) {
+// A curtain thins as it ages.
+pub fn draw_curtain(pen: Pen, sea: Sea, curtain: Curtain, turn: Int, time: F64) {
   stretches = curtain.borders()
     .filter(((inner, outer)) => sea.water.has(inner) or sea.water.has(outer))
     .map(((inner, outer)) => border_between(inner, outer))
@@ -24,7 +23,10 @@ pub fn draw_curtain(pen: Pen, sea: Sea, curtain: Curtain, later: [Curtain], turn
   ink.stroke(pen, Ink.bubble.at(0.18 * F64(turns_left) / F64(curtain_turns)), 18.0)
   ink.stroke(pen, Ink.bubble.at(0.75), 3.5)
   for (start, end) in stretches { draw_fizz(pen, start, end, 4 + 4 * turns_left, time) }
+}
 
+// The number of turns that a curtain has left. The `later` curtains were blown after it.
+pub fn draw_countdown(pen: Pen, sea: Sea, curtain: Curtain, later: [Curtain], turn: Int) {
   if countdown_of(sea, curtain, later, turn) is some(Countdown { inner, outer, turns }) {
     ink.badge(pen, "{turns}", center_of(inner).toward(center_of(outer), 0.5), :bubble)
   }

@@ -6,8 +6,9 @@ import ../rules/sea { Sea }
 // It's painted on the border between these cells.
 pub data Countdown { inner: Cell, outer: Cell, turns: Int }
 
-// It goes on the northernmost border that none of the `later` curtains covers. So no countdown
-// hides another, and each tells when its own border will open.
+// It goes on the northernmost border that none of the `later` curtains covers, and against rock
+// only if there's nowhere else. So no countdown hides another, and each tells when its own border
+// will open.
 pub fn countdown_of(sea: Sea, curtain: Curtain, later: [Curtain], turn: Int) -> Countdown? {
   claim if result is some(Countdown { inner, outer, turns }) {
     turns == curtain.blown_on + 3 - turn
@@ -43,6 +44,7 @@ pub fn countdown_of(sea: Sea, curtain: Curtain, later: [Curtain], turn: Int) -> 
     (sea.water.has(a) or sea.water.has(b)) and not later.any(other => other.separates(a, b))
   })
 
-  (inner, outer) = try own.min_by(((a, b)) => Int(a.row) + b.row)
+  (inner, outer) =
+    try own.min_by(((a, b)) => (sea.is_rock(a) or sea.is_rock(b), Int(a.row) + b.row))
   Countdown { inner, outer, turns: curtain.turns_left(turn) }
 }

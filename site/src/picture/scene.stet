@@ -110,7 +110,8 @@ fn Scene.draw_curtains(self, pen: Pen, timing: Timing) {
   pen.global_alpha = 1.0 - timing.between(0.85, 1.2)
   for i, curtain in before.curtains {
     if after.curtains.has(curtain) { continue }
-    bubbles.draw_curtain(pen, sea, curtain, before.curtains[i + 1..], before.turn, timing.time)
+    bubbles.draw_curtain(pen, sea, curtain, before.turn, timing.time)
+    bubbles.draw_countdown(pen, sea, curtain, before.curtains[i + 1..], before.turn)
   }
 
   lasting = after.call_after(@aim).curtains
@@ -124,12 +125,19 @@ fn Scene.draw_curtains(self, pen: Pen, timing: Timing) {
   for i, curtain in after.curtains {
     rise = if before.curtains.has(curtain) { 1.0 } else { timing.between(-0.3, 0.4) }
     pen.global_alpha = if lasting.has(curtain) { rise } else { 0.3 }
-    bubbles.draw_curtain(pen, sea, curtain, shown[i + 1..], after.turn, timing.time)
+    bubbles.draw_curtain(pen, sea, curtain, after.turn, timing.time)
+
+    // If the previewed swim would burst it, an arrow may need its number's place.
+    if lasting.has(curtain) { bubbles.draw_countdown(pen, sea, curtain, shown[i + 1..], after.turn) }
   }
 
-  pen.global_alpha = 0.5
   for curtain in planned {
-    bubbles.draw_curtain(pen, sea, curtain, [], after.turn, timing.time)
+    pen.global_alpha = 0.5
+    bubbles.draw_curtain(pen, sea, curtain, after.turn, timing.time)
+
+    // Its number is solid, or a ring or an older curtain would show through it.
+    pen.global_alpha = 1.0
+    bubbles.draw_countdown(pen, sea, curtain, [], after.turn)
   }
 
   pen.global_alpha = 1.0
