@@ -128,7 +128,9 @@ fn Scene.draw_curtains(self, pen: Pen, timing: Timing) {
     bubbles.draw_curtain(pen, sea, curtain, after.turn, timing.time)
 
     // If the previewed swim would burst it, an arrow may need its number's place.
-    if lasting.has(curtain) { bubbles.draw_countdown(pen, sea, curtain, shown[i + 1..], after.turn) }
+    if lasting.has(curtain) {
+      bubbles.draw_countdown(pen, sea, curtain, shown[i + 1..], after.turn)
+    }
   }
 
   for curtain in planned {

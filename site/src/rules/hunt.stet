@@ -189,6 +189,9 @@ pub fn Hunt.play(edit self, move: Move) {
     @position.next_call() == before.call_after(move)
   }
 
+  // A school is never lost to a call that the player wasn't warned of.
+  claim if succeeds and before.is_call_risky() returns false { @outcome != :dived }
+
   // A player who's sure never misses, and nobody catches a school that's somewhere else.
   claim if succeeds and move is :lunge(_) and before.cloud.cells.size == 1 { @outcome == :caught }
   claim if succeeds { (@outcome == :caught) == (move == :lunge(@school)) }

@@ -34,8 +34,11 @@ pub fn advise(position: Position) -> Advice? {
     move != :call and position.cloud.cells.size > 1
   }
 
-  // She never has the whale spend its last breath on a swim.
-  claim if result is some(Advice { move: :swim(_), .. }) { position.turns_left() >= 2 }
+  // She never has the whale spend its last breath on a swim or a call.
+  claim if result is some(Advice { move: :swim(_) | :call, .. }) { position.turns_left() >= 2 }
+
+  // She never advises a call that could lose the school.
+  claim if result is some(Advice { move: :call, .. }) { is_call_safe(position) }
 
   // She never passes up a sure catch, and never gives up while a lunge is allowed.
   claim every prey in position.cloud.cells {
@@ -63,6 +66,17 @@ spec fn moves_left(position: Position) -> Int {
 // Whether a move is allowed, and if it's a swim, leaves breath for another.
 spec fn is_playable(position: Position, move: Move) -> Bool {
   position.refusal(move) is none and (move is not :swim(_) or position.breath - position.turn >= 2)
+}
+
+// Whether no school in the cloud would flee into the deep. It speaks only of a position that holds
+// no curtain that has burst, as every Hunt's does.
+spec fn is_call_safe(position: Position) -> Bool {
+  sea = position.cloud.sea
+  if every curtain in position.curtains { curtain.turns_left(position.turn) > 0 } {
+    every cell in position.cloud.cells { not sea.deep.has(position.next_call().startle(sea, cell)) }
+  } else {
+    true
+  }
 }
 
 // Whether a lunge is allowed. Every Hunt meets the first condition, which is that its position
@@ -196,6 +210,7 @@ type Tactic = herd | fence(curtains: Int)
 fn first_move_of_search(position: Position, stations: [Station]) -> Move? {
   proved require every station in stations { is_open(position, station) }
   claim if result is some(move) { is_playable(position, move) and move is not :lunge(_) }
+  claim if result == :call { is_call_safe(position) and position.turns_left() >= 2 }
 
   if first_move_of_plan(position, stations, :herd) is some(move) { return move }
   for curtains in 1..=position.curtains_left {
@@ -210,6 +225,7 @@ fn first_move_of_search(position: Position, stations: [Station]) -> Move? {
 fn first_move_of_plan(position: Position, stations: [Station], tactic: Tactic) -> Move? {
   proved require every station in stations { is_open(position, station) }
   claim if result is some(move) { is_playable(position, move) and move is not :lunge(_) }
+  claim if result == :call { is_call_safe(position) and position.turns_left() >= 2 }
 
   var best: Move? = none, fewest_turns = F64.infinity()
   for station in stations {
@@ -234,6 +250,12 @@ fn choices_at(position: Position, station: Station, tactic: Tactic) -> List<(Mov
     }
   }
 
+  spec is_unsafe =
+    station.cell == position.whale and station.swims == 0 and not is_call_safe(position)
+  claim every choice in result {
+    if is_unsafe and choice.0 == :call { choice.1 == F64.infinity() }
+  }
+
   (sea, cells) = (position.cloud.sea, position.cloud.cells)
   turn = position.turn + station.swims
   call = call_from(position, station)
@@ -245,9 +267,16 @@ fn choices_at(position: Position, station: Station, tactic: Tactic) -> List<(Mov
   var outlook = Outlook { steps: sea.swimming_steps(station.cell), curtains_left: 0 }
   var choices = List<(Move, F64)>()
   for net in nets {
+    invariant every it in choices {
+      if is_unsafe and it.0 == :call { it.1 == F64.infinity() }
+    }
+
     if net.size > position.curtains_left { continue }
     outlook.curtains_left = position.curtains_left - net.size
-    turns = outlook.after_calling(sea, netted(call, net), turn, cells, foresight)
+    planned = netted(call, net)
+    prove if is_unsafe and net.is_empty() { identical(planned, position.next_call()) }
+    turns = outlook.after_calling(sea, planned, turn, cells, foresight)
+    prove if is_unsafe and net.is_empty() { turns == F64.infinity() }
     move = if net.first() is some(curtain) { Move.blow(curtain.middle) } else { Move.call }
     choices.push((move, worth_of_a_curtain * F64(net.size) + turns))
   }
@@ -321,6 +350,10 @@ fn Outlook.after_calling(
   cells: Set<Cell>,
   calls: Int,
 ) -> F64 {
+  claim every cell in cells {
+    if sea.deep.has(call.startle(sea, cell)) { result == F64.infinity() }
+  }
+
   if cells.any(cell => call.answer_from(sea, cell).has_dived) { return F64.infinity() }
 
   var average = 0.0, worst = 0.0

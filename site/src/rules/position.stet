@@ -35,7 +35,12 @@ pub fn Position.turns_left(self) -> Int { @breath - @turn }
 pub fn Position.next_call(self) -> Call { Call { whale: @whale, curtains: @curtains } }
 
 // Whether that call could drive the school into the deep.
-pub fn Position.is_call_risky(self) -> Bool { @cloud.count_diving(@next_call()) > 0 }
+pub fn Position.is_call_risky(self) -> Bool {
+  claim result
+    == any cell in @cloud.cells { @cloud.sea.deep.has(@next_call().startle(@cloud.sea, cell)) }
+
+  @cloud.count_diving(@next_call()) > 0
+}
 
 // The curtain that the whale would blow now, behind this cell.
 pub fn Position.curtain_behind(self, middle: Cell) -> Curtain {
