@@ -67,6 +67,7 @@ pub fn Cell.within(self, steps: Int) -> List<Cell> {
 
   var cells = List<Cell>()
   for row in Int(@row) - steps..=Int(@row) + steps {
+    // The rows to the north are done.
     invariant every it: Cell { cells.has(it) == (@steps_to(it) <= steps and it.row < row) }
 
     for column in Int(@column) - steps..=Int(@column) + steps {
