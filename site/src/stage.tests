@@ -1,8 +1,10 @@
-// What the canvas says of the curtains, read back from its pixels. In the Drop-off, the whale
-// begins at (-1,2), and the cells four steps east of it are (3,0), (3,1), (3,2), (2,3) and (1,4).
-import test_tabs
+// What the canvas says of the curtains, the whale and the echo, read back from its pixels. In the
+// Drop-off, the whale begins at (-1,2), and the cells four steps east of it are (3,0), (3,1),
+// (3,2), (2,3) and (1,4).
+import test_tabs { wait }
 import ./helpers { Player, settle }
 import ./picture/layout { border_between, center_of }
+import ./rules/call { Echo }
 import ./rules/position { Move }
 
 with test_tabs
@@ -136,4 +138,59 @@ test "the replay shows each step's curtains and cloud as they were when it was p
     player.tab.type("Move", "{step}")
     expect curtains_and_cloud(player, whale) == seen[step - 1]
   }
+}
+
+// Outside the opening cloud, and before any call, only the whale lights up the middle of a cell.
+fn cells_with_whale(player: Player) -> List<Cell> {
+  settle()
+  player.sea.water.keys()
+    .filter(cell => not player.sea.haunts.has(cell) and player.color_at(center_of(cell)).r > 40)
+}
+
+test "the whale is drawn in just its own cell, as it's played and in the replay" {
+  set_time_limit(180s)
+  player = Player(1, 4)
+  route = [Cell(0, 2), Cell(-1, 3), Cell(0, 1), Cell(1, 2)]
+  for step, cell in route {
+    if step > 0 { player.play([:swim(cell)]) }
+    expect cells_with_whale(player) == [cell]
+  }
+
+  player.play([:lunge(Cell(3, 0))])
+  for step, cell in route {
+    player.tab.type("Move", "{step}")
+    expect cells_with_whale(player) == [cell]
+  }
+}
+
+// Makes the Drop-off's first call, and looks along the word that floats over the whale. It returns
+// the echoes whose colors are there, and the word's width.
+fn word_after_call(seed: Int) -> (Set<Echo>, Int) {
+  player = Player(3, seed)
+  player.tab.set_frame_rate(4)
+  player.play([:call])
+  wait(1s)
+
+  var echoes = Set<Echo>(), inked = List<Int>()
+  for x in -80..=80 by 2 {
+    color = player.color_at(center_of(player.sea.whale_start) + Point { x: F64(x), y: -50.0 })
+    echoes.add(match (color.r, color.g, color.b) {
+      (255, 196, 92) => :near
+      (84, 230, 190) => :middling
+      (134, 150, 255) => :far
+      else => continue
+    })
+
+    inked.push(x)
+  }
+
+  player.tab.close()
+  (echoes, (inked.last() else 0) - (inked.first() else 0))
+}
+
+test "the word that floats up from a call has its echo's color and length" {
+  set_time_limit(180s)
+  (near, middling, far) = (word_after_call(5), word_after_call(7), word_after_call(8))
+  expect [near.0.keys(), middling.0.keys(), far.0.keys()] == [[:near], [:middling], [:far]]
+  expect far.1 < near.1 < middling.1
 }
