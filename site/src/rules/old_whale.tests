@@ -2,6 +2,7 @@ import random
 import ./helpers { is_sure_catch, wander }
 import ./hunt { Hunt }
 import ./levels { levels }
+import ./stars { stars_for }
 
 // Her moves, when the school begins in the map's first haunt.
 fn her_moves(map: Str, breath: Int, curtains: Int) -> List<Move> {
@@ -124,6 +125,56 @@ test "it's no guess if the curtain for a lunge turns out to allow a safe call" {
   expect not can_call_somewhere(hunt)
   expect follow_until_call(edit hunt).all(advice => not advice.is_guess)
   expect hunt.outcome is none and hunt.position.cloud.is_sure()
+}
+
+// A level's hunt after these moves. The seed counts through the haunts, as a link's does.
+fn hunt_after(number: Int, seed: Int, moves: [Move]) -> Hunt {
+  level = levels[number - 1]
+  var hunt = level.begin(level.sea.haunts.key_at(seed % level.sea.haunts.size))
+  for move in moves { hunt.play(move) }
+  hunt
+}
+
+fn calls(count: Int) -> List<Move> { List.filled(count, Move.call) }
+
+// Takes her advice for as long as she has any.
+fn follow_to_the_end(edit hunt: Hunt) -> List<Advice> {
+  var taken = List<Advice>()
+  while hunt.outcome is none and advise(hunt.position) is some(advice) {
+    hunt.play(advice.move)
+    taken.push(advice)
+  }
+
+  taken
+}
+
+test "late in the Skerries, she swims over and gambles on one of the last two cells" {
+  var first = hunt_after(7, 6, calls(13)), second = hunt_after(7, 15, calls(13))
+  expect first.position.cloud.cells == Set.of([Cell(5, 5), Cell(6, 3)])
+
+  taken = follow_to_the_end(edit first)
+  expect follow_to_the_end(edit second) == taken
+  expect taken.all(advice => advice.is_guess)
+  expect taken.last()?.move is some(:lunge(_)) and first.position.turn == 17
+  expect [first, second].map(hunt => stars_for(hunt, 12, has_had_hint: true)).sorted() == [0, 1]
+}
+
+test "with two turns left in the Cove, she swims and lunges, since a call would leave no lunge" {
+  var hunt = hunt_after(1, 0, calls(11) + [Move.swim(Cell(-1, 2))])
+  expect hunt.position.cloud.cells.size == 4
+
+  taken = follow_to_the_end(edit hunt)
+  expect taken.size == 2 and taken.all(advice => advice.is_guess)
+  expect taken[0].move is :swim(cell) and [Cell(0, 3), Cell(1, 1), Cell(1, 2)].has(cell)
+  expect taken[1].move is :lunge(_)
+}
+
+test "she passes over a late gamble if there's still breath to be sure" {
+  var hunt = hunt_after(1, each(1, 7), calls(10))
+  expect hunt.position.cloud.cells == Set.of([Cell(3, 0), Cell(3, 3)])
+  expect hunt.position.turns_left() == 4
+  expect follow_to_the_end(edit hunt).all(advice => not advice.is_guess)
+  expect is_sure_catch(hunt)
 }
 
 // site/test/hint_work.sh measures the work that this takes. Seed 0 asks at the start of the level.
