@@ -1,6 +1,7 @@
 import random
-import ./helpers { is_sure_catch, wander }
+import ./helpers { is_sure_catch, random_move, wander }
 import ./hunt { Hunt }
+import ./level { Level }
 import ./levels { levels }
 import ./stars { stars_for }
 
@@ -175,6 +176,64 @@ test "she passes over a late gamble if there's still breath to be sure" {
   expect hunt.position.turns_left() == 4
   expect follow_to_the_end(edit hunt).all(advice => not advice.is_guess)
   expect is_sure_catch(hunt)
+}
+
+// Some hunts that have had the same random moves and still look alike, with so many turns left.
+// There's one for each school that the player might be after.
+fn late_hunts(edit rng: random.Rng, level: Level, turns_left: Int) -> List<Hunt> {
+  breath = turns_left + rng.below(8)
+  var hunts = level.sea.haunts.map(haunt => Hunt(level.sea, haunt, breath, level.curtains))
+  while hunts[0].position.turns_left() > turns_left {
+    move = random_move(edit rng, hunts[0].position.whale)
+    going_on = hunts.flat_map(hunt => after_each(hunt, [move])).filter(it => it.outcome is none)
+    if rng.choice(going_on) is some(real) {
+      hunts = going_on.filter(hunt => hunt.position == real.position)
+    }
+  }
+
+  hunts
+}
+
+// Whether swims, and then perhaps a curtain, can bring the whale to a lunge that's allowed.
+fn can_reach_lunge(hunt: Hunt) -> Bool {
+  cells = hunt.position.cloud.cells.keys()
+  var waiting = Deque<Hunt>(), seen = Set.of([hunt.position.whale])
+  waiting.push_back(hunt)
+  while waiting.pop_front() is some(here) {
+    ready = [here] + after_each(here, cells.map(cell => Move.blow(cell)))
+    if ready.any(it => cells.any(cell => it.position.refusal(:lunge(cell)) is none)) { return true }
+    swims = here.position.whale.within(2).filter(it => not seen.has(it)).map(it => Move.swim(it))
+    for next in after_each(here, swims).filter(it => it.outcome is none) {
+      seen.add(next.position.whale)
+      waiting.push_back(next)
+    }
+  }
+
+  false
+}
+
+// Plays some hunts for as long as there are hints. It asks once for all that look alike.
+fn play_out(take hunts: List<Hunt>, hint: fn(Position) -> Move?) -> List<Hunt> {
+  for i in 0..hunts.size {
+    while hunts[i].outcome is none and hint(hunts[i].position) is some(move) {
+      position = copy hunts[i].position
+      for edit hunt in hunts {
+        if hunt.outcome is none and hunt.position == position { hunt.play(move) }
+      }
+    }
+  }
+
+  hunts
+}
+
+test "in the last five turns, her hints catch some school if a lunge can be reached" (seed: u32) {
+  set_time_limit(300s)
+  var rng = random.new(seed)
+  for level in levels {
+    hunts = late_hunts(edit rng, level, turns_left: 1 + rng.below(5))
+    if not can_reach_lunge(hunts[0]) { continue }
+    expect play_out(hunts, position => advise(position)?.move).any(hunt => hunt.outcome == :caught)
+  }
 }
 
 // site/test/hint_work.sh measures the work that this takes. Seed 0 asks at the start of the level.
