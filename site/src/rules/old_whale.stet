@@ -1,6 +1,6 @@
 // The old whale gives hints, and sets each level's par. She sees only what the player sees. She
 // plays well, but she looks only a little way ahead, so she can be beaten.
-import ./call { Answer, Call, Echo }
+import ./call { Call, Echo }
 import ./cell { Cell }
 import ./cloud { Cloud }
 import ./curtain { Curtain, curtain_range, curtain_spread }
@@ -354,13 +354,19 @@ fn Outlook.after_calling(
     if sea.deep.has(call.startle(sea, cell)) { result == F64.infinity() }
   }
 
-  if cells.any(cell => call.answer_from(sea, cell).has_dived) { return F64.infinity() }
+  // Most of a hint's work is in `startle`, so each cell is startled only once.
+  var flights = List<(Echo, Cell)>()
+  for cell in cells {
+    refuge = call.startle(sea, cell)
+    if sea.deep.has(refuge) { return F64.infinity() }
+    flights.push((call.echo_from(cell), refuge))
+  }
 
   var average = 0.0, worst = 0.0
   for echo in Echo.all {
-    echoing = cells.filter(cell => call.echo_from(cell) == echo)
+    echoing = flights.filter(flight => flight.0 == echo)
     if echoing.is_empty() { continue }
-    narrowed = call.narrow(sea, echoing, Answer { echo, has_dived: false })
+    narrowed = Set.of(echoing.map(flight => flight.1))
     if narrowed == cells { return F64.infinity() }
 
     var turns = @guess(sea, narrowed)
