@@ -178,12 +178,12 @@ test "a hint that's a guess says so" {
 
 // Begins the Skerries with these moves, and then does all that's advised. It returns what each hint
 // said, and last the verdict.
-fn hints_after(opening: [Move]) -> List<Text> {
-  player = Player(7, 19, width: 700, height: 480)
+fn hints_after(opening: [Move], seed: Int = 19) -> List<Text> {
+  player = Player(7, seed, width: 700, height: 480)
   player.play(opening)
 
   // A second copy of the hunt tells which cell is marked.
-  var hunt = Deal { level: 7, seed: 19 }.begin(), said = List<Text>()
+  var hunt = Deal { level: 7, seed }.begin(), said = List<Text>()
   for move in opening { hunt.play(move) }
   while hunt.outcome is none and old_whale.advise(hunt.position) is some(advice) {
     player.tab.press("h")
@@ -211,6 +211,14 @@ test "the swims and the curtain that lead to a guess say so too" {
     "The old whale would lunge at the marked cell. It's a guess, at one cell of 14.",
     "You gambled on one cell of 14, and they were in another.",
   ]
+}
+
+test "late hints lead to a gamble, and each says so" {
+  set_time_limit(120s)
+  said = hints_after(List.filled(13, Move.call), seed: each(6, 15))
+  expect said[..said.size - 1].all(hint => hint.ends_with(" It's a guess, at one cell of 2."))
+  expect said[said.size - 2].starts_with("The old whale would lunge")
+  expect said[said.size - 1].starts_with("You gambled on one cell of 2")
 }
 
 test "the lunge is put in hand once it's certain" {

@@ -4,13 +4,18 @@
 set -eu
 cd "$(dirname "$0")/../.."
 
-# The costliest hint that's known is Black Sound's first, at 444 million.
+# The costliest hint that's known is a late one in Black Sound, at 311 million.
 limit=500000000
 
+# No level has more than 61 cells of water.
 report=$(stet eval site/src/rules/old_whale.tests --for 5m --cost \
-  'asks_for_hint(each(0..levels.size), each(0..60))')
+  'asks_for_hint(each(0..levels.size), each(0..60))' \
+  'asks_for_late_hint(each(0..levels.size), each(0..61))')
 echo "$report"
 
-echo "$report" | grep -q '=> ok (all 540 cases)$' || { echo "Not every hint was tried."; exit 1; }
+for cases in 540 549; do
+  echo "$report" | grep -q "=> ok (all $cases cases)$" || { echo "Not every hint was tried."; exit 1; }
+done
+
 most=$(echo "$report" | sed -n 's/.*cost for .*: \([0-9]*\) units of work.*/\1/p' | sort -n | tail -n 1)
 [ "$most" -le "$limit" ] || { echo "A hint took $most units of work, and $limit are allowed."; exit 1; }

@@ -104,6 +104,10 @@ test "she neither gambles nor gives up while a safe call could still be made" (s
   }
 }
 
+fn is_early_search(position: Position) -> Bool {
+  position.turns_left() > 5 and first_move_of_search(position, stations_from(position)) is not none
+}
+
 test "her advice is called a guess just when it leads straight to a gamble" (seed: u32) {
   set_time_limit(300s)
   var rng = random.new(seed)
@@ -113,7 +117,14 @@ test "her advice is called a guess just when it leads straight to a gamble" (see
     taken = follow_until_call(edit hunt)
     has_gambled =
       hunt.outcome is some(:caught | :missed) and hunt.cloud_before_last_move().cells.size > 1
-    expect taken.all(advice => advice.is_guess == has_gambled)
+
+    // Before the last five turns, she may set out for a call that she later gives up for a gamble.
+    story = hunt.story() else []
+    asked = story[max(story.size - 1 - taken.size, 0)..max(story.size - 1, 0)]
+    last_early_search = asked.find_last_where(step => is_early_search(step.position)) else -1
+    for i, advice in taken {
+      expect advice.is_guess == (has_gambled and i > last_early_search)
+    }
   }
 }
 
@@ -236,9 +247,55 @@ test "in the last five turns, her hints catch some school if a lunge can be reac
   }
 }
 
+// What she'd advise if she put off every gamble for as long as a safe call could change the cloud.
+fn patient_move(position: Position) -> Move? {
+  stations = stations_from(position)
+  strike = first_move_of_strike(position, stations)
+  if position.cloud.is_sure() and strike is not none { return strike }
+  if first_move_of_search(position, stations) is some(move) { move } else { strike }
+}
+
+test "she never gambles away a school that more calls would have caught for sure" (seed: u32) {
+  set_time_limit(300s)
+  var rng = random.new(seed)
+  for level in levels {
+    hunts = late_hunts(edit rng, level, turns_left: 2 + rng.below(5))
+    followed = play_out(hunts, position => advise(position)?.move)
+    for i, patient in play_out(hunts, patient_move) {
+      expect is_sure_catch(followed[i]) or not is_sure_catch(patient)
+    }
+  }
+}
+
+test "with six turns left or more, she still puts a safe call before a gamble" (seed: u32) {
+  set_time_limit(300s)
+  var rng = random.new(seed)
+  for level in levels {
+    position = copy late_hunts(edit rng, level, turns_left: 6 + rng.below(2))[0].position
+    expect advise(position)?.move == patient_move(position)
+  }
+}
+
+test "with six turns left, a swim toward a gamble that she'll go through with is a guess" {
+  // The curtain for this lunge allows a safe call, but too late for a lunge after it.
+  var hunt = Hunt(levels[4].sea, Cell(3, 1), breath: 10, curtains: 4)
+  for move in [Move.swim(Cell(3, 3))] + calls(3) { hunt.play(move) }
+  expect follow_to_the_end(edit hunt).all(advice => advice.is_guess)
+  expect hunt.outcome == :caught and not is_sure_catch(hunt)
+}
+
 // site/test/hint_work.sh measures the work that this takes. Seed 0 asks at the start of the level.
 fn asks_for_hint(index: Int, seed: Int) {
   var rng = random.new(seed)
   level = levels[index]
   _ = advise(wander(edit rng, level, breath: level.breath(), tries: seed % 12).position)
+}
+
+// It measures this too. With five turns left she thinks furthest ahead, and a whale that has only
+// swum, here to any cell, has the largest cloud to think about.
+fn asks_for_late_hint(index: Int, cell: Int) {
+  level = levels[index]
+  start = level.begin(level.sea.haunts.key_at(0)).position
+  whale = level.sea.water.key_at(cell % level.sea.water.size)
+  _ = advise(Position { ..start, whale, turn: start.breath - 5 })
 }
