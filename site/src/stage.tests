@@ -5,6 +5,7 @@ import test_tabs { wait }
 import ./helpers { Player, settle }
 import ./picture/layout { border_between, center_of }
 import ./rules/call { Echo }
+import ./rules/curtain { Curtain }
 import ./rules/position { Move }
 
 with test_tabs
@@ -57,13 +58,18 @@ fn digit_at(player: Player, center: Point) -> Int? {
   }
 }
 
-// Each countdown on the canvas, with the cell that it's beside.
-fn countdowns(player: Player) -> List<(Cell, Int?)> {
+// Each countdown on the canvas, with the border that it's on.
+fn numbered_borders(player: Player) -> List<((Cell, Cell), Int?)> {
   settle()
   borders(player).filter_map(((a, b)) => {
     center = center_of(a).toward(center_of(b), 0.5)
-    if has_badge(player, center) { (a, digit_at(player, center)) } else { none }
+    if has_badge(player, center) { ((a, b), digit_at(player, center)) } else { none }
   })
+}
+
+// The same, with just the cell that each is beside.
+fn countdowns(player: Player) -> List<(Cell, Int?)> {
+  numbered_borders(player).map(((border, digit)) => (border.0, digit))
 }
 
 test "a curtain counts down from three, by calls and swims alike, and then it's gone" {
@@ -102,6 +108,65 @@ test "an older curtain's countdown is on the part that will open, and not on a s
   // These make one line down past Seal Rock. The first is its south end, and a stub on the rock.
   player.play([:blow(Cell(0, 5)), :swim(Cell(0, 2)), :blow(Cell(3, 2))])
   expect countdowns(player) == [(Cell(3, 0), 3), (Cell(0, 5), 2)]
+}
+
+// Opens a level at two pixels to one, where no digit is blurred.
+fn sharp_player(level: Int) -> Player {
+  player = Player(level, 0)
+  player.tab.resize(1280, 800, pixel_ratio: 2.0)
+  player
+}
+
+// The older curtain is cut into a northern and a southern piece, and the newer one is whole.
+fn expect_cut_curtain(player: Player, older: Int, newer: Int) {
+  numbers = numbered_borders(player)
+  expect numbers.size == 3 and numbers.has(((Cell(1, 0), Cell(2, 0)), older))
+  southern = [
+    (Cell(1, 1), Cell(2, 1)), (Cell(2, 1), Cell(1, 2)),
+    (Cell(1, 2), Cell(2, 2)), (Cell(1, 2), Cell(1, 3)),
+  ]
+
+  expect southern.count(border => numbers.has((border, older))) == 1
+  curtain = Curtain { center: Cell(1, 2), middle: Cell(1, 1), blown_on: 1 }
+  expect numbers.count((((a, b), digit)) => digit == newer and curtain.separates(a, b)) == 1
+}
+
+test "each piece of a curtain that a newer one has cut wears its number" {
+  set_time_limit(300s)
+  player = sharp_player(3)
+  player.play([:blow(Cell(1, 0)), :swim(Cell(1, 2))])
+  player.press_key_for(:blow(Cell(1, 1)))
+  player.hover(Cell(1, 1))
+  expect_cut_curtain(player, older: 2, newer: 3)
+  player.pick(Cell(1, 1))
+  expect_cut_curtain(player, older: 2, newer: 3)
+  player.play([:swim(Cell(0, 2))])
+  expect_cut_curtain(player, older: 1, newer: 2)
+
+  // This swim would burst the older curtain, so both of its numbers are left off.
+  player.hover(Cell(-1, 2))
+  expect countdowns(player).map(it => it.1) == [2]
+
+  // These calls drive the school into the deep, and the replay goes back to the second curtain.
+  player.play([:call, :call, :call, :call])
+  player.tab.type("Move", "3")
+  expect_cut_curtain(player, older: 2, newer: 3)
+}
+
+test "each piece of a curtain that rock has cut wears its number, and so does its preview" {
+  set_time_limit(180s)
+  player = sharp_player(4)
+  player.press_key_for(:blow(Cell(0, 4)))
+  if each("preview", "blow") == "blow" { player.pick(Cell(0, 4)) } else { player.hover(Cell(0, 4)) }
+
+  numbers = numbered_borders(player)
+  expect numbers.size == 2 and numbers.has(((Cell(2, 1), Cell(1, 2)), 3))
+  southern = [
+    (Cell(0, 4), Cell(0, 5)), (Cell(-1, 5), Cell(0, 5)),
+    (Cell(-1, 5), Cell(-1, 6)), (Cell(-2, 6), Cell(-1, 6)),
+  ]
+
+  expect southern.count(border => numbers.has((border, 3))) == 1
 }
 
 test "bubbles are painted on just the borders that a curtain closes" {
