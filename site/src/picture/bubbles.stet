@@ -3,7 +3,7 @@ import browser
 import math { pi, tau }
 import ../rules/curtain { Curtain, curtain_turns }
 import ../rules/sea { Sea }
-import ./countdown { Countdown, countdown_of }
+import ./countdown { Countdown, countdowns_of }
 import ./ink { Ink, Pen, scatter }
 import ./layout { Point, border_between, center_of }
 
@@ -25,9 +25,10 @@ pub fn draw_curtain(pen: Pen, sea: Sea, curtain: Curtain, turn: Int, time: F64) 
   for (start, end) in stretches { draw_fizz(pen, start, end, 4 + 4 * turns_left, time) }
 }
 
-// The number of turns that a curtain has left. The `later` curtains were blown after it.
-pub fn draw_countdown(pen: Pen, sea: Sea, curtain: Curtain, later: [Curtain], turn: Int) {
-  if countdown_of(sea, curtain, later, turn) is some(Countdown { inner, outer, turns }) {
+// The number of turns that a curtain has left, on each of its pieces. The `later` curtains were
+// blown after it.
+pub fn draw_countdowns(pen: Pen, sea: Sea, curtain: Curtain, later: [Curtain], turn: Int) {
+  for Countdown { inner, outer, turns } in countdowns_of(sea, curtain, later, turn) {
     ink.badge(pen, "{turns}", center_of(inner).toward(center_of(outer), 0.5), :bubble)
   }
 }

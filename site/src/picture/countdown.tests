@@ -41,8 +41,7 @@ test "each piece that could stop a school has one number, where a school could c
     lines = curtain.borders()
       .filter(((a, b)) => (sea.water.has(a) or sea.water.has(b)) and not covered.has((a, b)))
 
-    var numbers = List<Countdown>()
-    if countdown_of(sea, curtain, later, turn: 1) is some(it) { numbers.push(it) }
+    numbers = countdowns_of(sea, curtain, later, turn: 1)
     expect numbers.all(it => it.turns == 2 and lines.has((it.inner, it.outer)))
 
     open = lines.filter(((a, b)) => sea.cells().has(a) and sea.cells().has(b))

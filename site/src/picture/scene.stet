@@ -111,7 +111,7 @@ fn Scene.draw_curtains(self, pen: Pen, timing: Timing) {
   for i, curtain in before.curtains {
     if after.curtains.has(curtain) { continue }
     bubbles.draw_curtain(pen, sea, curtain, before.turn, timing.time)
-    bubbles.draw_countdown(pen, sea, curtain, before.curtains[i + 1..], before.turn)
+    bubbles.draw_countdowns(pen, sea, curtain, before.curtains[i + 1..], before.turn)
   }
 
   lasting = after.call_after(@aim).curtains
@@ -127,9 +127,9 @@ fn Scene.draw_curtains(self, pen: Pen, timing: Timing) {
     pen.global_alpha = if lasting.has(curtain) { rise } else { 0.3 }
     bubbles.draw_curtain(pen, sea, curtain, after.turn, timing.time)
 
-    // If the previewed swim would burst it, an arrow may need its number's place.
+    // If the previewed swim would burst it, an arrow may need a number's place.
     if lasting.has(curtain) {
-      bubbles.draw_countdown(pen, sea, curtain, shown[i + 1..], after.turn)
+      bubbles.draw_countdowns(pen, sea, curtain, shown[i + 1..], after.turn)
     }
   }
 
@@ -137,9 +137,9 @@ fn Scene.draw_curtains(self, pen: Pen, timing: Timing) {
     pen.global_alpha = 0.5
     bubbles.draw_curtain(pen, sea, curtain, after.turn, timing.time)
 
-    // Its number is solid, or a ring or an older curtain would show through it.
+    // Its numbers are solid, or a ring or an older curtain would show through them.
     pen.global_alpha = 1.0
-    bubbles.draw_countdown(pen, sea, curtain, [], after.turn)
+    bubbles.draw_countdowns(pen, sea, curtain, [], after.turn)
   }
 
   pen.global_alpha = 1.0
