@@ -5,11 +5,16 @@ import ./deal { Deal }
 import ./helpers { Player, settle }
 import ./rules/cell { Cell }
 import ./rules/helpers as random_play { random_move }
+import ./rules/position { Move }
 
 with test_tabs
 
 fn warning(player: Player) -> Text { player.reads(".peril").join("") }
 fn is_call_red(player: Player) -> Bool { player.tab.count(css(".risky .call")) == 1 }
+
+fn is_warning_red(player: Player) -> Bool {
+  warning(player) != "" and player.tab.count(css(".peril.calm")) == 0
+}
 
 test "while a curtain is previewed, the warning counts the call after it" {
   player = Player(7, 19)
@@ -43,6 +48,45 @@ test "the keys preview the warning too" {
   player = Player(7, 0)
   for key in ["b", "right"] { player.tab.press(key) }
   expect warning(player) == "After this move, 1 cell would flee into the deep."
+}
+
+const last_breath = "This is your last breath. Only a lunge can catch them."
+
+test "good news is calm, and a real warning is red" {
+  player = Player(5, 0)
+  player.play([:call])
+  player.hover(Cell(2, 1))
+  expect warning(player) == "After this move, a call would be safe." and not is_warning_red(player)
+  player.tab.hover("Call")
+  expect warning(player) == "1 cell would flee into the deep." and is_warning_red(player)
+}
+
+test "on the last breath, the warning says so whatever is previewed, and a swim is still allowed" {
+  set_time_limit(120s)
+  player = Player(5, 0)
+  player.play([:call])
+  for _ in 0..6 { player.play([:swim(Cell(4, 2)), :swim(Cell(3, 2))]) }
+  player.tab.hover("Call")
+  expect warning(player) == last_breath and is_warning_red(player)
+  for move in [Move.blow(Cell(2, 1)), :swim(Cell(2, 1))] {
+    player.press_key_for(move)
+    player.hover(Cell(2, 1))
+    expect warning(player) == last_breath and is_warning_red(player)
+  }
+
+  player.pick(Cell(2, 1))
+  expect player.reads("h2") == ["The Narrows Out of breath"]
+}
+
+test "a double click on Call stops short of the last breath" {
+  set_time_limit(120s)
+  player = Player(1, 0)
+  player.play(List.filled(12, Move.call))
+  expect not is_call_red(player) and warning(player) == ""
+  player.tab.double_click("Call")
+  expect player.turns_taken() == 13 and is_call_red(player)
+  player.tab.click("Call")
+  expect player.reads("h2") == ["The Cove Out of breath"]
 }
 
 // Counts the red arrows on the canvas, by looking at each border between water and the deep.
