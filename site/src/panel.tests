@@ -5,6 +5,7 @@ import ./deal { Deal }
 import ./helpers { Player, settle }
 import ./rules/cell { Cell }
 import ./rules/helpers as random_play { random_move }
+import ./rules/hunt { Hunt }
 import ./rules/position { Move }
 
 with test_tabs
@@ -144,4 +145,39 @@ test "on random hunts, the warning counts the red arrows, with a preview and wit
     player.play([move])
     hunt = next
   }
+}
+
+fn ends_hunt(take hunt: Hunt, move: Move) -> Bool {
+  hunt.play(move)
+  hunt.outcome is not none
+}
+
+test "all through random hunts, a swim or a call that could end one is warned of in red" {
+  set_time_limit(300s)
+  level = each(2, 5, 7)
+  var rng = random.new(level)
+  player = Player(level, 0, width: 700, height: 480)
+
+  // There's a hunt for each school that the player might be after, and the first is the page's.
+  var hunts = List.filled_by(player.sea.haunts.size, seed => Deal { level, seed }.begin())
+  while hunts[0].outcome is none {
+    move = random_move(edit rng, hunts[0].position.whale)
+    if hunts[0].position.refusal(move) is not none { continue }
+    if ends_hunt(hunts[0], move) and hunts[0].position.turns_left() > 1 { continue }
+
+    expect is_call_red(player) == hunts.any(hunt => ends_hunt(hunt, :call))
+    if move is :swim(cell) | :blow(cell) {
+      player.press_key_for(move)
+      player.hover(cell)
+    }
+
+    if hunts.any(hunt => ends_hunt(hunt, move)) { expect is_warning_red(player) }
+    if warning(player).contains("safe") { expect not is_warning_red(player) }
+    player.play([move])
+    for edit hunt in hunts { hunt.play(move) }
+    seen = copy hunts[0].position
+    hunts.retain(hunt => hunt.position == seen)
+  }
+
+  expect player.reads("h2").join("").ends_with("Out of breath")
 }
