@@ -86,6 +86,7 @@ canvas.aimed { cursor: pointer }
 .call:hover { filter: brightness(1.1) }
 .risky .call { background: var(--peril) }
 .peril { min-height: 1lh; color: var(--peril); font-size: 0.85rem; text-align: center }
+.peril.calm { color: var(--bubble) }
 
 .forecast { display: grid; grid-template-columns: repeat(3, 1fr); margin: 0; padding: 0; list-style: none }
 .forecast li { display: grid; margin: 0; text-align: center; line-height: 1.3 }

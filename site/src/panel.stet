@@ -54,7 +54,8 @@ view Breath() {
 
 // The Call button, with a forecast of how the cloud's cells would answer.
 view CallBox() {
-  live is_risky = @position.is_call_risky()
+  live is_risky = @position.could_call_lose()
+  live warning = words.warning(@position, controls.aim)
 
   // The second half of a double click mustn't make a call whose warning has only just appeared.
   fn press(event: PointerEvent) {
@@ -72,7 +73,9 @@ view CallBox() {
         </li>
       }
     </ul>
-    <p class="peril" role="alert">{words.dive_warning(@position, controls.aim) else ""}</p>
+    <p class="peril" class.calm={@warning?.is_good_news else false} role="alert">
+      {@warning?.text else ""}
+    </p>
   </div>
 }
 

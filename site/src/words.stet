@@ -34,18 +34,31 @@ fn opening_advice(position: Position) -> Str {
   }
 }
 
+// What's said under the echo counts.
+pub data Warning { text: Text, is_good_news: Bool = false }
+
+pub fn warning(position: Position, aim: Move?) -> Warning? {
+  if position.is_last_breath() {
+    return Warning { text: "This is your last breath. Only a lunge can catch them." }
+  }
+
+  dive_warning(position, aim)
+}
+
 // Like the arrows, this speaks of the call after any swim or curtain that's being previewed.
-pub fn dive_warning(position: Position, aim: Move?) -> Text? {
+fn dive_warning(position: Position, aim: Move?) -> Warning? {
   diving = position.cloud.count_diving(position.call_after(aim))
   peril = "{diving.with_noun("cell", "cells")} would flee into the deep."
   if aim is some(:swim(_) | :blow(_)) {
-    if diving > 0 { return "After this move, {peril}" }
-    if position.is_call_risky() { return "After this move, a call would be safe." }
+    if diving > 0 { return Warning { text: "After this move, {peril}" } }
+    if position.is_call_risky() {
+      return Warning { text: "After this move, a call would be safe.", is_good_news: true }
+    }
   }
 
   if diving == 0 { return none }
-  if diving == position.cloud.cells.size { return "A call now will lose them to the deep." }
-  peril
+  is_certain = diving == position.cloud.cells.size
+  Warning { text: if is_certain { "A call now will lose them to the deep." } else { peril } }
 }
 
 pub table explain(refusal: Refusal) -> Text {

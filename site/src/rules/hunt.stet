@@ -191,6 +191,13 @@ pub fn Hunt.play(edit self, move: Move) {
 
   // A school is never lost to a call that the player wasn't warned of.
   claim if succeeds and before.is_call_risky() returns false { @outcome != :dived }
+  claim if succeeds and move == :call and before.could_call_lose() returns false { @outcome is none }
+
+  // A swim ends the hunt just on the last breath, when nothing but a lunge can win.
+  claim if succeeds and move is :swim(_) { (@outcome is not none) == before.is_last_breath() }
+  claim if succeeds and before.is_last_breath() and move is :swim(_) | :call {
+    @outcome is some(:out_of_breath | :dived)
+  }
 
   // A player who's sure never misses, and nobody catches a school that's somewhere else.
   claim if succeeds and move is :lunge(_) and before.cloud.cells.size == 1 { @outcome == :caught }

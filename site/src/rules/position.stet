@@ -31,6 +31,9 @@ pub data Position {
 
 pub fn Position.turns_left(self) -> Int { @breath - @turn }
 
+// Whether any move but a curtain would end the hunt.
+pub fn Position.is_last_breath(self) -> Bool { @turns_left() == 1 }
+
 // The call that the whale would make now.
 pub fn Position.next_call(self) -> Call { Call { whale: @whale, curtains: @curtains } }
 
@@ -41,6 +44,9 @@ pub fn Position.is_call_risky(self) -> Bool {
 
   @cloud.count_diving(@next_call()) > 0
 }
+
+// Whether that call could lose the hunt, by a dive or by spending the last breath.
+pub fn Position.could_call_lose(self) -> Bool { @is_last_breath() or @is_call_risky() }
 
 // The curtain that the whale would blow now, behind this cell.
 pub fn Position.curtain_behind(self, middle: Cell) -> Curtain {
