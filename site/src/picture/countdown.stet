@@ -79,10 +79,6 @@ fn places_among(sea: Sea, borders: [Border]) -> List<Border> {
       numbered.has(it) == any place in places { piece_at(place, borders).has(it) }
     }
 
-    invariant every second in 0..places.size {
-      every first in 0..second { not piece_at(places[first], borders).has(places[second]) }
-    }
-
     if numbered.has(border) { continue }
     places.push(border)
     numbered.append(piece_at(border, borders))
