@@ -191,7 +191,9 @@ pub fn Hunt.play(edit self, move: Move) {
 
   // A school is never lost to a call that the player wasn't warned of.
   claim if succeeds and before.is_call_risky() returns false { @outcome != :dived }
-  claim if succeeds and move == :call and before.could_call_lose() returns false { @outcome is none }
+  claim if succeeds and move == :call and before.could_call_lose() returns false {
+    @outcome is none
+  }
 
   // A swim ends the hunt just on the last breath, when nothing but a lunge can win.
   claim if succeeds and move is :swim(_) { (@outcome is not none) == before.is_last_breath() }
