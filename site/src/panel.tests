@@ -79,6 +79,21 @@ test "on the last breath, the warning says so whatever is previewed, and a swim 
   expect player.reads("h2") == ["The Narrows Out of breath"]
 }
 
+test "with two turns left, a curtain's preview can promise a safe call, but a swim's can't" {
+  set_time_limit(120s)
+  player = Player(5, 0)
+  player.play([:call])
+  for _ in 0..4 { player.play([:swim(Cell(4, 2)), :swim(Cell(3, 2))]) }
+  player.play([:swim(Cell(4, 2)), :swim(Cell(4, 1)), :swim(Cell(3, 2))])
+  expect player.reads(".breath span")[0] == "Breath for 2 turns"
+  expect warning(player) == "1 cell would flee into the deep."
+  player.hover(Cell(2, 1))
+  expect warning(player) == ""
+  player.press_key_for(:blow(Cell(1, 1)))
+  player.hover(Cell(1, 1))
+  expect warning(player) == "After this move, a call would be safe."
+}
+
 test "a double click on Call stops short of the last breath" {
   set_time_limit(120s)
   player = Player(1, 0)

@@ -51,6 +51,9 @@ fn dive_warning(position: Position, aim: Move?) -> Warning? {
   peril = "{diving.with_noun("cell", "cells")} would flee into the deep."
   if aim is some(:swim(_) | :blow(_)) {
     if diving > 0 { return Warning { text: "After this move, {peril}" } }
+
+    // The call after this swim would spend the last breath, so it isn't safe.
+    if aim is some(:swim(_)) and position.turns_left() == 2 { return none }
     if position.is_call_risky() {
       return Warning { text: "After this move, a call would be safe.", is_good_news: true }
     }

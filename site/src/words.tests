@@ -20,3 +20,16 @@ test "wherever the whale begins, a call is recommended just if no school would b
     expect opening.ends_with(" Call to find out which.") == not can_lose
   }
 }
+
+test "a preview promises a safe call only if that call would leave the hunt going on" {
+  narrows = levels[4].sea
+  var hunt = Hunt(narrows, narrows.haunts.key_at(0), breath: each(2..=5), curtains: 4)
+  hunt.play(:call)
+  for move in narrows.water.keys().flat_map(cell => [Move.swim(cell), :blow(cell)]) {
+    var next = copy hunt
+    next.play(move) catch _ { continue }
+    if warning(hunt.position, move)?.is_good_news != true { continue }
+    next.play(:call)
+    expect next.outcome is none
+  }
+}
