@@ -21,9 +21,9 @@ pub view Chart(on.close) {
         best = progress.best(level)
         <button
           aria-label="{level.name}, {best.with_noun("star", "stars")}"
-          aria-current={game.deal.level == index + 1}
+          aria-current={game.deal.ground == :level(index + 1)}
           on.click={
-            controls.start(index + 1)
+            controls.start(:level(index + 1))
             on.close()
           }
         >

@@ -1,5 +1,5 @@
 // What the player is about to do: the tool in hand, and the cell that it's aimed at.
-import ./deal { LevelNumber }
+import ./deal { Ground }
 import ./game
 import ./rules/cell { Cell }
 import ./rules/old_whale { Advice }
@@ -87,8 +87,8 @@ pub fn ask_for_hint() {
   }
 }
 
-pub fn start(level: LevelNumber) {
-  game.start(level)
+pub fn start(ground: Ground) {
+  game.start(ground)
   choose(:swim)
   @cursor = none
 }

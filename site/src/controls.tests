@@ -116,7 +116,7 @@ test "whatever came before, a finger moves just by a second tap on a move that's
   player = Player(3, 7, width: 700, height: 480)
 
   // A second copy of the hunt tells what each tap should do.
-  var hunt = Deal { level: 3, seed: 7 }.begin(), previewed: Move? = none, cell = Cell(1, 2)
+  var hunt = Deal { ground: :level(3), seed: 7 }.begin(), previewed: Move? = none, cell = Cell(1, 2)
   for _ in 0..30 {
     if rng.below(3) == 0 {
       player.tab.tap(css(".tools button:nth-child({1 + rng.below(3)})"))
@@ -183,7 +183,7 @@ fn hints_after(opening: [Move], seed: Int = 19) -> List<Text> {
   player.play(opening)
 
   // A second copy of the hunt tells which cell is marked.
-  var hunt = Deal { level: 7, seed }.begin(), said = List<Text>()
+  var hunt = Deal { ground: :level(7), seed }.begin(), said = List<Text>()
   for move in opening { hunt.play(move) }
   while hunt.outcome is none and old_whale.advise(hunt.position) is some(advice) {
     player.tab.press("h")

@@ -1,25 +1,52 @@
 // Which hunt is being played. A link can name one, so that a friend can try the same school.
 import ./rules/hunt { Hunt }
+import ./rules/level { Level }
 import ./rules/levels { levels }
+import ./rules/listing { SeaNumber }
+import ./rules/seas { numbered_sea }
 
 // This counts from 1, as the page does.
 pub type LevelNumber = Int where 1 <= it <= levels.size
 
-pub data Deal { level: LevelNumber, seed: Int }
+// Where a hunt takes place.
+pub type Ground = level(LevelNumber) | sea(SeaNumber)
 
-pub fn Deal.at_random(level: LevelNumber) -> Deal { Deal { level, seed: Random.below(1_000_000) } }
-
-pub fn Deal.from_query(level: Str?, seed: Str?) -> Deal? {
-  Deal { level: try LevelNumber.of(try level?.to_int()), seed: try seed?.to_int() }
+pub fn level_of(ground: Ground) -> Level {
+  match ground {
+    :level(number) => levels[number - 1]
+    :sea(number) => numbered_sea(number)
+  }
 }
 
-pub fn Deal.query(self) -> Text { "?level={@level}&seed={@seed}" }
+pub data Deal { ground: Ground, seed: Int }
+
+pub fn Deal.at_random(ground: Ground) -> Deal { Deal { ground, seed: Random.below(1_000_000) } }
+
+// A level's link needs a seed, and wins over a sea's, which doesn't.
+pub fn Deal.from_query(level: Str?, sea: Str?, seed: Str?) -> Deal? {
+  given_seed = seed?.to_int()
+  if level?.to_int() is some(it)
+      and LevelNumber.of(it) is some(number)
+      and given_seed is some(given) {
+    return Deal { ground: :level(number), seed: given }
+  }
+
+  ground = Ground.sea(try SeaNumber.of(try sea?.to_int()))
+  if given_seed is some(given) { Deal { ground, seed: given } } else { Deal.at_random(ground) }
+}
+
+pub fn Deal.query(self) -> Text {
+  match @ground {
+    :level(number) => "?level={number}&seed={@seed}"
+    :sea(number) => "?sea={number}&seed={@seed}"
+  }
+}
 
 pub fn Deal.begin(self) -> Hunt {
-  level = levels[@level - 1]
+  level = level_of(@ground)
   level.begin(level.sea.haunts.key_at(@seed.floor_mod(level.sea.haunts.size)))
 }
 
-expect Deal.from_query("3", "-17") == Deal { level: 3, seed: -17 }
-expect Deal.from_query(each("0", "10", "two"), "5") is none
-expect Deal.from_query("3", none) is none
+expect Deal.from_query("3", none, "-17") == Deal { ground: :level(3), seed: -17 }
+expect Deal.from_query(each("0", "10", "two"), none, "5") is none
+expect Deal.from_query("3", none, none) is none

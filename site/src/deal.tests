@@ -8,14 +8,32 @@ fn start_of(deal: Deal) -> Cell? {
 }
 
 test "a run of seeds deals each cell of the opening cloud once, wherever the run begins" {
-  level = each(1..=9)
+  ground = each(List.filled_by(9, i => Ground.level(i + 1)) + [Ground.sea(1), :sea(60), :sea(9999)])
   first = each(0, -7, Int.min_value(), Int.max_value() - 100)
-  haunts = levels[level - 1].sea.haunts
-  starts = List.filled_by(haunts.size, i => start_of(Deal { level, seed: first + i }))
+  haunts = level_of(ground).sea.haunts
+  starts = List.filled_by(haunts.size, i => start_of(Deal { ground, seed: first + i }))
   expect Set.of(starts.filter_map(start => start)) == haunts
 }
 
 test "a link gives back the deal that it was made from" (deal: Deal) {
-  [_, level, _, seed] = deal.query().replace("&", "=").split('=').list() else panic("no link")
-  expect Deal.from_query(level, seed) == deal
+  [name, number, _, seed] = deal.query().replace("&", "=").split('=').list() else panic("no link")
+  level = if name == "?level" { some(number) } else { none }
+  sea = if name == "?sea" { some(number) } else { none }
+  expect Deal.from_query(level, sea, seed) == deal
+}
+
+test "a sea that isn't a whole number from 1 to 9999 is ignored" {
+  sea = each("0", "10000", "x", "", "-60", "60.5", "6e1", "99999999999999999999")
+  expect Deal.from_query(none, sea, "5") is none
+}
+
+test "a sea's link with no seed, or a bad one, deals at random" {
+  seed: Str? = each(none, some("x"), some(""), some("1.5"))
+  deals = List.filled_by(5, _ => Deal.from_query(none, "60", seed))
+  expect deals.all(deal => deal?.ground == Ground.sea(60))
+  expect Set.of(deals.map(deal => deal?.seed)).size > 1
+}
+
+test "a level without a seed is no link, so it doesn't win over a sea" {
+  expect Deal.from_query("3", "60", none)?.ground == Ground.sea(60)
 }

@@ -33,14 +33,18 @@ pub view Ending(outcome: Outcome) {
 }
 
 view Onward(is_won: Bool) {
-  live next = if is_won { LevelNumber.of(game.deal.level + 1) } else { none }
+  live next = if is_won and game.deal.ground is :level(number) {
+    LevelNumber.of(number + 1)
+  } else {
+    none
+  }
 
   <div class="onward">
-    <button class.primary={@next is none} on.click={controls.start(game.deal.level)}>
+    <button class.primary={@next is none} on.click={controls.start(game.deal.ground)}>
       "Hunt again"
     </button>
     if @next is some(next) {
-      <button class="primary" on.click={controls.start(next)}>"Next hunt"</button>
+      <button class="primary" on.click={controls.start(:level(next))}>"Next hunt"</button>
     }
   </div>
 }

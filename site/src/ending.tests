@@ -4,18 +4,13 @@ import ./rules/cell { Cell }
 
 with test_tabs
 
-fn is_gold(player: Player, a: Cell, b: Cell) -> Bool {
-  color = player.color_between(a, b)
-  color.r > 240 and 130 < color.b < 170
-}
-
 test "a catch shows the school's real trail" {
   player = Player(1, 4)
   player.chase_east()
   expect player.reads("h2") == ["The Cove A mouthful of herring"]
   expect player.reads("hgroup p") == ["You gambled on one cell of 3, and caught them in 6 turns."]
   settle()
-  expect [1, 2, 3, 4].map(n => is_gold(player, Cell(n, 2), Cell(n + 1, 2)))
+  expect [1, 2, 3, 4].map(n => player.is_gold(Cell(n, 2), Cell(n + 1, 2)))
     == [false, true, true, true]
 }
 
@@ -25,7 +20,7 @@ test "until it's over, two hunts that have sounded alike look alike" {
     player = Player(1, seed)
     player.tab.click("Call")
     cloud = player.glowing_cells(Cell(0, 2))
-    looks.push((player.reads("main").join(""), cloud, is_gold(player, Cell(2, 2), Cell(3, 2))))
+    looks.push((player.reads("main").join(""), cloud, player.is_gold(Cell(2, 2), Cell(3, 2))))
     player.tab.close()
   }
 
@@ -65,7 +60,7 @@ test "the replay runs from the start, and the slider takes over from it" {
   player.tab.type("Move", "2")
   settle()
   expect player.reads(".replay p") == ["Turn 2: you swim. The cloud has 3 cells."]
-  expect is_gold(player, Cell(2, 2), Cell(3, 2)) and not is_gold(player, Cell(3, 2), Cell(4, 2))
+  expect player.is_gold(Cell(2, 2), Cell(3, 2)) and not player.is_gold(Cell(3, 2), Cell(4, 2))
 }
 
 test "hunting again in the middle of a replay starts clean" {

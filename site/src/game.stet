@@ -1,10 +1,9 @@
 // The hunt that's being played, and its replay.
 import router
-import ./deal { Deal, LevelNumber }
+import ./deal { Deal, Ground, level_of }
 import ./picture/scene { Change }
 import ./progress
 import ./rules/cell { Cell }
-import ./rules/levels { levels }
 import ./rules/old_whale { Advice }
 import ./rules/position { Move }
 import ./rules/stars { stars_for }
@@ -21,7 +20,7 @@ pub var changes = 0
 // How many moves into the hunt that change is. Only a replay takes this back.
 pub var shown_step = 0
 
-pub live level = levels[@deal.level - 1]
+pub live level = level_of(@deal.ground)
 pub live stars_won = stars_for(@hunt, @level.par, @has_had_hint)
 pub live last_step = (@hunt.story()?.size else 1) - 1
 
@@ -38,16 +37,16 @@ tested claim match @hunt.story() {
 }
 
 fn first_deal() -> Deal {
-  Deal.from_query(router.query("level"), router.query("seed"))
-    else Deal.at_random(progress.first_level_to_win())
+  Deal.from_query(router.query("level"), router.query("sea"), router.query("seed"))
+    else Deal.at_random(:level(progress.first_level_to_win()))
 }
 
-pub fn start(number: LevelNumber) {
+pub fn start(ground: Ground) {
   // A link's hunt is left behind, so a reload shouldn't go back to it.
-  if router.query("seed") is not none { router.replace("/") }
+  if router.query("seed") is not none or router.query("sea") is not none { router.replace("/") }
 
   replay.stop()
-  @deal = Deal.at_random(number)
+  @deal = Deal.at_random(ground)
   @hunt = @deal.begin()
   @has_had_hint = false
   show(0, Change.at_rest(@hunt.position))
@@ -58,7 +57,7 @@ pub fn play(move: Move) {
   before = copy @hunt.position
   @hunt.play(move)
   show(@shown_step + 1, Change { before, move, after: @hunt.position })
-  progress.record(@level, @stars_won)
+  if @deal.ground is :level(_) { progress.record(@level, @stars_won) }
 }
 
 pub fn ask_old_whale() -> Advice? {

@@ -1,8 +1,9 @@
 // What the page tests share.
 import test_tabs { BrowserTab, TestColor, css, open_blank_tab, wait }
+import ./deal { Deal, Ground, level_of }
 import ./picture/layout { Layout, Point, center_of }
 import ./rules/cell { Cell }
-import ./rules/levels { levels }
+import ./rules/old_whale
 import ./rules/position { Move }
 import ./rules/sea { Sea }
 
@@ -13,8 +14,13 @@ pub fn Player.new(level: Int, seed: Int, width: Int = 1280, height: Int = 800) -
   tab = open_blank_tab()
   tab.resize(width, height)
   tab.visit("/?level={level}&seed={seed}")
+  Player.at(tab, :level(level))
+}
+
+// Takes over a tab that shows this ground.
+pub fn Player.at(tab: BrowserTab, ground: Ground) -> Player {
   tab.set_frame_rate(1)
-  sea = levels[level - 1].sea
+  sea = level_of(ground).sea
   box = tab.bounding_box(css("canvas"))
   Player { tab, sea, layout: Layout(sea, box.width, box.height) }
 }
@@ -85,6 +91,12 @@ pub fn Player.color_between(self, a: Cell, b: Cell) -> TestColor {
   @color_at(center_of(a).toward(center_of(b), 0.5))
 }
 
+// Whether the school's trail is drawn between two cells.
+pub fn Player.is_gold(self, a: Cell, b: Cell) -> Bool {
+  color = @color_between(a, b)
+  color.r > 240 and 130 < color.b < 170
+}
+
 // With seed 4, the Cove's school flees from (2,2) to (5,2), where it's caught on the sixth turn.
 pub fn Player.chase_east(self) {
   @tab.click("Call")
@@ -101,6 +113,24 @@ pub fn Player.corner_in_the_north(self) {
   @tab.click("Call")
   @pick(Cell(1, 1))
   @tab.click("Call")
+}
+
+// Catches a school that the test doesn't know, by the old whale's moves but without asking the page
+// for a hint. It keeps every hunt that fits what the page has said.
+pub fn Player.catch_unaided(self, ground: Ground) {
+  var hunts = List.filled_by(@sea.haunts.size, seed => Deal { ground, seed }.begin())
+  while hunts[0].outcome is none and old_whale.advise(hunts[0].position) is some(advice) {
+    for edit hunt in hunts { hunt.play(advice.move) }
+    @play([advice.move])
+    if advice.move != :call { continue }
+    news = @news()
+    hunts.retain(
+      hunt => hunt.position.cloud.last_sounding() is some(sounding)
+        and news.contains(sounding.answer.echo.name)
+    )
+  }
+
+  expect @reads("h2").join("").ends_with("A mouthful of herring")
 }
 
 pub fn opening(cells: Int) -> Text {

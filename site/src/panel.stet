@@ -19,7 +19,10 @@ live news = match controls.notice {
 pub view Panel() {
   <section class="panel" aria-label="The hunt">
     <hgroup>
-      <h2><small>"Hunt {game.deal.level}"</small> " {game.level.name}"</h2>
+      <h2>
+        if game.deal.ground is :level(number) { <small>"Hunt {number}"</small> }
+        " {game.level.name}"
+      </h2>
       <p>{game.level.introduction}</p>
     </hgroup>
     <Breath/>
@@ -31,7 +34,7 @@ pub view Panel() {
       <button class="ghost" on.click={controls.ask_for_hint()}>
         <Icon name={icons.lightbulb}/>"Hint"
       </button>
-      <button class="ghost" on.click={controls.start(game.deal.level)}>
+      <button class="ghost" on.click={controls.start(game.deal.ground)}>
         <Icon name={icons.rotate_ccw}/>"Start over"
       </button>
     </footer>

@@ -137,8 +137,8 @@ test "on random hunts, the warning counts the red arrows, with a preview and wit
   set_time_limit(300s)
   level = each(3, 5, 7, 9)
   var rng = random.new(level)
-  deal = Deal { level, seed: rng.below(100) }
-  player = Player(deal.level, deal.seed)
+  deal = Deal { ground: :level(level), seed: rng.below(100) }
+  player = Player(level, deal.seed)
 
   // A second copy of the hunt tells which moves are allowed, and wouldn't end it.
   var hunt = deal.begin()
@@ -174,7 +174,7 @@ test "all through random hunts, a swim or a call that could end one is warned of
   player = Player(level, 0, width: 700, height: 480)
 
   // There's a hunt for each school that the player might be after, and the first is the page's.
-  var hunts = List.filled_by(player.sea.haunts.size, seed => Deal { level, seed }.begin())
+  var hunts = List.filled_by(player.sea.haunts.size, seed => Deal { ground: :level(level), seed }.begin())
   while hunts[0].outcome is none {
     move = random_move(edit rng, hunts[0].position.whale)
     if hunts[0].position.refusal(move) is not none { continue }

@@ -1,7 +1,6 @@
 import test_tabs { css }
 import ./helpers { Player }
 import ./rules/cell { Cell }
-import ./rules/old_whale { Advice }
 
 with test_tabs
 
@@ -83,24 +82,7 @@ test "starting over forgets a hint, and the new school can be caught by its echo
   player = Player(9, 0, width: 700, height: 480)
   player.tab.click("Hint")
   player.tab.click("Start over")
-
-  // The test doesn't know the new school, so it keeps every hunt that fits what the page has said.
-  var hunts = player.sea.haunts.map(haunt => levels[8].begin(haunt))
-  while hunts[0].outcome is none
-      and old_whale.advise(hunts[0].position) is some(Advice { move, .. }) {
-    for edit hunt in hunts { hunt.play(move) }
-    player.press_key_for(move)
-    if move is :swim(cell) | :blow(cell) | :lunge(cell) {
-      player.pick(cell)
-    } else {
-      news = player.news()
-      hunts.retain(
-        hunt => hunt.position.cloud.last_sounding() is some(sounding)
-          and news.contains(sounding.answer.echo.name)
-      )
-    }
-  }
-
+  player.catch_unaided(:level(9))
   expect stars_shown(player) == 3
   expect player.reads(".onward button") == ["Hunt again"]
 }
