@@ -129,6 +129,8 @@ canvas.aimed { cursor: pointer }
 .star.won { color: var(--gold) }
 .star.won svg { fill: currentColor }
 
+.streak { display: flex; align-items: center; gap: 0.4rem; font: 1.15rem var(--font-heading); color: var(--gold) }
+
 .replay { display: grid; grid-template-columns: auto 1fr; align-items: center; gap: 0.6rem }
 .replay h3 { grid-column: 1 / -1; margin: 0; font: italic 1.1rem var(--font-heading); color: var(--gold) }
 .replay input { width: 100% }

@@ -6,7 +6,9 @@ import ./chart { Star }
 import ./controls
 import ./deal { LevelNumber }
 import ./game
+import ./progress
 import ./rules/hunt { Outcome }
+import ./today
 import ./words
 
 pub view Ending(outcome: Outcome) {
@@ -22,6 +24,7 @@ pub view Ending(outcome: Outcome) {
         <Star is_won={game.stars_won >= 3}/>"Do both within {game.level.par} turns, with no hint"
       </li>
     </ul>
+    if game.entry is some(entry) and entry.wins_its_day() { <Streak/> }
     <Replay/>
     <Onward is_won={outcome == :caught}/>
     <footer>
@@ -30,6 +33,12 @@ pub view Ending(outcome: Outcome) {
       </button>
     </footer>
   </section>
+}
+
+view Streak() {
+  live day = today.watch()
+
+  <p class="streak"><Icon name={icons.flame}/>"Streak: {progress.logbook.streak(@day.current)}"</p>
 }
 
 view Onward(is_won: Bool) {

@@ -4,10 +4,13 @@ import ./deal { Deal, Ground, level_of }
 import ./picture/scene { Change }
 import ./progress
 import ./rules/cell { Cell }
+import ./rules/logbook { Entry }
 import ./rules/old_whale { Advice }
 import ./rules/position { Move }
 import ./rules/stars { stars_for }
+import ./today
 
+var begun_on = today.day()
 pub var deal = first_deal()
 pub var hunt = @deal.begin()
 pub var has_had_hint = false
@@ -23,6 +26,12 @@ pub var shown_step = 0
 pub live level = level_of(@deal.ground)
 pub live stars_won = stars_for(@hunt, @level.par, @has_had_hint)
 pub live last_step = (@hunt.story()?.size else 1) - 1
+
+// What the logbook is told of this hunt. A level has no place there.
+pub live entry: Entry? = match @deal.ground {
+  :level(_) => none
+  :sea(sea) => Entry { sea, begun_on: @begun_on, stars: @stars_won, has_had_hint: @has_had_hint }
+}
 
 pub live shown_trail: List<Cell> = match @hunt.story() {
   some(story) => story[..@shown_step + 1].map(step => step.school)
@@ -46,6 +55,7 @@ pub fn start(ground: Ground) {
   if router.query("seed") is not none or router.query("sea") is not none { router.replace("/") }
 
   replay.stop()
+  @begun_on = today.day()
   @deal = Deal.at_random(ground)
   @hunt = @deal.begin()
   @has_had_hint = false
@@ -57,7 +67,7 @@ pub fn play(move: Move) {
   before = copy @hunt.position
   @hunt.play(move)
   show(@shown_step + 1, Change { before, move, after: @hunt.position })
-  if @deal.ground is :level(_) { progress.record(@level, @stars_won) }
+  if @entry is some(entry) { progress.log(entry) } else { progress.record(@level, @stars_won) }
 }
 
 pub fn ask_old_whale() -> Advice? {

@@ -1,9 +1,10 @@
-// The stars that the player has won, which the browser keeps.
+// The stars and the days that the player has won, which the browser keeps.
 import json { Json }
 import storage
 import ./deal { LevelNumber }
 import ./rules/level { Level }
 import ./rules/levels { levels }
+import ./rules/logbook { Entry, Logbook }
 import ./rules/stars { Stars }
 
 data Progress { best_by_name: Map<Text, Stars> = Map() }
@@ -11,12 +12,20 @@ Progress is Json
 
 live saved = storage.slot("herring-progress", Progress {})
 
+// The seas have a slot of their own, which a tab that still has the older page won't overwrite.
+live saved_logbook = storage.slot("herring-seas", Logbook())
+pub live logbook = @saved_logbook.value
+
 pub fn best(level: Level) -> Stars { @saved.value.best_by_name.get(level.name) else 0 }
 
 pub fn record(level: Level, won: Stars) {
   if won == 0 { return }
   name = level.name
   @saved.change(it => it.best_by_name[name] = max(won, it.best_by_name.get(name) else 0))
+}
+
+pub fn log(entry: Entry) {
+  if entry.stars > 0 { @saved_logbook.change(it => it.add(entry)) }
 }
 
 pub fn first_level_to_win() -> LevelNumber {
