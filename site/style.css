@@ -146,6 +146,14 @@ dialog h2 { margin: 0; font: 1.6rem var(--font-heading) }
 .grounds button { flex-direction: column; gap: 0.2rem; height: auto; padding: 0.5rem 0.25rem; white-space: normal }
 .grounds button[aria-current="true"] { border-color: var(--bubble) }
 
+.seas { margin-bottom: 0.5rem }
+.seas > button:not(.today) svg { width: 2rem; height: 2rem; color: var(--bubble) }
+.grounds .today { grid-column: span 2; flex-direction: row; justify-content: space-evenly }
+.today > span { display: grid; flex: none; justify-items: start; gap: 0.15rem; padding-right: 0.25rem }
+.today b { font: 1.25rem var(--font-heading) }
+.today .thumbnail { flex: 0 1 9rem; min-width: 0 }
+.today .streak { font: inherit }
+
 .thumbnail { width: 100%; max-width: 9rem; height: auto; fill: #14394f }
 .thumbnail .haunt { fill: var(--middling) }
 .thumbnail .deep { fill: #6b2431 }

@@ -1,14 +1,25 @@
-// The dialog that lists the levels.
+// The dialog that offers today's sea, any sea and the levels.
 import icons { Icon }
 import widgets/dialog
 import ./controls
+import ./deal { Ground }
 import ./game
 import ./picture/layout { Layout, center_of }
 import ./progress
+import ./rules/calendar { sea_of }
 import ./rules/levels { levels }
+import ./rules/listing { last_sea }
 import ./rules/sea { Sea }
+import ./rules/seas { numbered_sea }
+import ./rules/stars { Stars }
+import ./today
 
 pub view Chart(on.close) {
+  fn start(ground: Ground) {
+    controls.start(ground)
+    on.close()
+  }
+
   <dialog.Dialog aria-label="Hunting grounds" on.close={on.close()}>
     <header>
       <h2>"Hunting grounds"</h2>
@@ -16,26 +27,60 @@ pub view Chart(on.close) {
         <Icon name={icons.x}/>
       </button>
     </header>
+    <div class="grounds seas">
+      <TodaysSea on.pick={start(:sea(sea_of(today.day())))}/>
+      <button on.click={start(:sea(1 + Random.below(last_sea)))}>
+        <Icon name={icons.dices}/>"Any sea"
+      </button>
+    </div>
     <div class="grounds">
       for index, level in levels key index {
         best = progress.best(level)
         <button
           aria-label="{level.name}, {best.with_noun("star", "stars")}"
           aria-current={game.deal.ground == :level(index + 1)}
-          on.click={
-            controls.start(:level(index + 1))
-            on.close()
-          }
+          on.click={start(:level(index + 1))}
         >
           <Thumbnail sea={level.sea}/>
           <span>"{index + 1}. {level.name}"</span>
-          <span>
-            for star in 1..=3 { <Star is_won={star <= best}/> }
-          </span>
+          <BestStars best={best}/>
         </button>
       }
     </div>
   </dialog.Dialog>
+}
+
+view TodaysSea(on.pick) {
+  live day = today.watch()
+  live number = sea_of(@day.current)
+  live level = numbered_sea(@number)
+  live best = progress.logbook.best(@number)
+  live streak = progress.logbook.streak(@day.current)
+
+  <button
+    class="today"
+    aria-label="Today's sea, {@level.name}, {@best.with_noun("star", "stars")}, Streak: {@streak}"
+    aria-current={game.deal.ground == :sea(@number)}
+    on.click={on.pick()}
+  >
+    <Thumbnail sea={@level.sea}/>
+    <span>
+      <b>"Today's sea"</b>
+      <span>{@level.name}</span>
+      <BestStars best={@best}/>
+      <Streak days={@streak}/>
+    </span>
+  </button>
+}
+
+pub view Streak(days: Int) {
+  <span class="streak"><Icon name={icons.flame}/>"Streak: {days}"</span>
+}
+
+view BestStars(best: Stars) {
+  <span>
+    for star in 1..=3 { <Star is_won={star <= best}/> }
+  </span>
 }
 
 pub view Star(is_won: Bool) {

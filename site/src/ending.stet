@@ -2,7 +2,7 @@
 import browser
 import icons { Icon }
 import widgets/toasts
-import ./chart { Star }
+import ./chart { Star, Streak }
 import ./controls
 import ./deal { LevelNumber }
 import ./game
@@ -24,7 +24,7 @@ pub view Ending(outcome: Outcome) {
         <Star is_won={game.stars_won >= 3}/>"Do both within {game.level.par} turns, with no hint"
       </li>
     </ul>
-    if game.entry is some(entry) and entry.wins_its_day() { <Streak/> }
+    if game.entry is some(entry) and entry.wins_its_day() { <CurrentStreak/> }
     <Replay/>
     <Onward is_won={outcome == :caught}/>
     <footer>
@@ -35,10 +35,10 @@ pub view Ending(outcome: Outcome) {
   </section>
 }
 
-view Streak() {
+view CurrentStreak() {
   live day = today.watch()
 
-  <p class="streak"><Icon name={icons.flame}/>"Streak: {progress.logbook.streak(@day.current)}"</p>
+  <Streak days={progress.logbook.streak(@day.current)}/>
 }
 
 view Onward(is_won: Bool) {

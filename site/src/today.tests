@@ -1,8 +1,11 @@
 // Days and streaks, as the page shows them. Each test begins just after 09:00 UTC on 1 March 2027,
 // which is the day of Sea 60.
+import clock { FakeClock }
 import test_tabs { BrowserTab, css, open_blank_tab, wait }
+import time
 import ./helpers { Player }
 import ./rules/listing { SeaNumber }
+import ./rules/seas { numbered_sea }
 
 with test_tabs
 
@@ -22,6 +25,26 @@ fn leave_for(tab: BrowserTab, span: Duration) {
   tab.hide()
   wait(span)
   tab.show()
+}
+
+fn leave_until(tab: BrowserTab, moment: Str) {
+  leave_for(tab, (time.parse(moment) else panic("not a time")) - Clock.now())
+}
+
+// What Hunts says of today's sea: its name, its best stars and the streak.
+fn offer(tab: BrowserTab) -> (Text, Int, Text) {
+  tab.click("Hunts")
+  name = tab.texts(css(".today b + span")).join("")
+  found = (name, tab.count(css(".today .won")), tab.texts(css(".today .streak")).join(""))
+  tab.press("escape")
+  found
+}
+
+fn open_todays_sea(tab: BrowserTab, number: SeaNumber) -> Player {
+  tab.click("Hunts")
+  tab.click(css(".today"))
+  expect tab.texts(css("h2")) == ["Sea {number}"]
+  Player.at(tab, :sea(number))
 }
 
 fn streak_at_ending(tab: BrowserTab) -> List<Text> { tab.texts(css(".ending .streak")) }
@@ -68,4 +91,101 @@ test "two tabs that are open at once add to the same record" {
   first.catch_unaided(:sea(60))
   expect streak_at_ending(first.tab) == ["Streak: 2"]
   expect streak_at_ending(second.tab) == ["Streak: 2"]
+}
+
+test "today goes by the player's own time zone" {
+  (zone, number) = each(("Europe/London", 60), ("Pacific/Honolulu", 59))
+  tab = small_tab()
+  tab.set_time_zone(zone)
+  tab.visit("/")
+  expect offer(tab) == ("Sea {number}", 0, "Streak: 0")
+  _ = open_todays_sea(tab, number)
+}
+
+// This is noon on 1 January 2028.
+test "the numbers run on past the first year" with Clock = FakeClock { ms: 1_830_340_800_000 } {
+  tab = small_tab()
+  tab.set_time_zone("Europe/London")
+  tab.visit("/")
+  _ = open_todays_sea(tab, 366)
+}
+
+// This is noon on 31 December 2026.
+test "the day before Sea 1 is Sea 9999" with Clock = FakeClock { ms: 1_798_718_400_000 } {
+  tab = small_tab()
+  tab.set_time_zone("Europe/London")
+  tab.visit("/")
+  _ = open_todays_sea(tab, 9999)
+}
+
+test "Hunts draws today's map, and turns to the next at the player's own midnight" {
+  tab = small_tab()
+  tab.set_time_zone("Pacific/Honolulu")
+  tab.visit("/")
+  tab.set_frame_rate(1)
+  tab.click("Hunts")
+  for (moment, number) in [("2027-03-01T09:59:59Z", 59), ("2027-03-01T10:00:01Z", 60)] {
+    leave_until(tab, moment)
+    sea = numbered_sea(number).sea
+    expect tab.name_of(css(".today")) == "Today's sea, Sea {number}, 0 stars, Streak: 0"
+    expect tab.count(css(".today circle")) == sea.cells().size
+    expect tab.count(css(".today circle.haunt")) == sea.haunts.size
+  }
+}
+
+test "Any sea picks one at random" {
+  tab = small_tab()
+  tab.visit("/")
+  var headings = Set<Text>()
+  for _ in 0..4 {
+    tab.click("Hunts")
+    tab.click("Any sea")
+    headings.add(tab.texts(css("h2")).join(""))
+  }
+
+  expect headings.size == 4 and headings.all(heading => heading.starts_with("Sea "))
+}
+
+test "a streak grows by one a day, lasts through the next, and then is lost" {
+  set_time_limit(300s)
+  tab = small_tab()
+  player = open_sea(tab, 60)
+  while not tab.is_visible("Hunt again") { tab.press("c") }
+  expect streak_at_ending(tab).is_empty() and offer(tab) == ("Sea 60", 0, "Streak: 0")
+  tab.click("Hunt again")
+  player.catch_unaided(:sea(60))
+  expect streak_at_ending(tab) == ["Streak: 1"] and offer(tab) == ("Sea 60", 3, "Streak: 1")
+
+  leave_for(tab, 24h)
+  for _ in 0..2 {
+    open_todays_sea(tab, 61).catch_unaided(:sea(61))
+    expect streak_at_ending(tab) == ["Streak: 2"] and offer(tab) == ("Sea 61", 3, "Streak: 2")
+  }
+
+  leave_for(tab, 24h)
+  tab.reload()
+  expect offer(tab) == ("Sea 62", 0, "Streak: 2")
+  leave_for(tab, 24h)
+  expect offer(tab) == ("Sea 63", 0, "Streak: 0")
+  open_todays_sea(tab, 63).catch_unaided(:sea(63))
+  expect streak_at_ending(tab) == ["Streak: 1"] and offer(tab) == ("Sea 63", 3, "Streak: 1")
+}
+
+test "stars won early don't win the day, and a hunt that passes midnight does" {
+  set_time_limit(300s)
+  tab = small_tab()
+  hinted = open_sea(tab, 60)
+  tab.click("Hint")
+  hinted.catch_unaided(:sea(60))
+  open_sea(tab, 61).catch_unaided(:sea(61))
+  expect offer(tab) == ("Sea 60", 2, "Streak: 0")
+
+  leave_until(tab, "2027-03-02T23:59:00Z")
+  expect offer(tab) == ("Sea 61", 3, "Streak: 0")
+  player = open_todays_sea(tab, 61)
+  leave_until(tab, "2027-03-03T00:01:00Z")
+  expect tab.texts(css("h2")) == ["Sea 61"]
+  player.catch_unaided(:sea(61))
+  expect tab.texts(css("h2")) == ["Sea 61 A mouthful of herring"]
+  expect streak_at_ending(tab) == ["Streak: 1"] and offer(tab) == ("Sea 62", 0, "Streak: 1")
 }
