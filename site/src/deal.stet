@@ -1,8 +1,9 @@
 // Which hunt is being played. A link can name one, so that a friend can try the same school.
+import ./rules/calendar { Day, sea_of }
 import ./rules/hunt { Hunt }
 import ./rules/level { Level }
 import ./rules/levels { levels }
-import ./rules/listing { SeaNumber }
+import ./rules/listing { SeaNumber, last_sea }
 import ./rules/seas { numbered_sea }
 
 // This counts from 1, as the page does.
@@ -15,6 +16,17 @@ pub fn level_of(ground: Ground) -> Level {
   match ground {
     :level(number) => levels[number - 1]
     :sea(number) => numbered_sea(number)
+  }
+}
+
+// Where "Next hunt" leads. After a sea it's any other, each as likely as the rest.
+pub fn Ground.next(self, today: Day) -> Ground {
+  claim if self is :sea(number) { result is :sea(other) and other != number }
+
+  match self {
+    :level(number) if number < levels.size => :level(number + 1)
+    :level(_) => :sea(sea_of(today))
+    :sea(number) => :sea((number + Random.below(last_sea - 1)) % last_sea + 1)
   }
 }
 

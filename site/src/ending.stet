@@ -4,7 +4,6 @@ import icons { Icon }
 import widgets/toasts
 import ./chart { Star, Streak }
 import ./controls
-import ./deal { LevelNumber }
 import ./game
 import ./progress
 import ./rules/hunt { Outcome }
@@ -42,18 +41,14 @@ view CurrentStreak() {
 }
 
 view Onward(is_won: Bool) {
-  live next = if is_won and game.deal.ground is :level(number) {
-    LevelNumber.of(number + 1)
-  } else {
-    none
-  }
-
   <div class="onward">
-    <button class.primary={@next is none} on.click={controls.start(game.deal.ground)}>
+    <button class.primary={not is_won} on.click={controls.start(game.deal.ground)}>
       "Hunt again"
     </button>
-    if @next is some(next) {
-      <button class="primary" on.click={controls.start(:level(next))}>"Next hunt"</button>
+    if is_won {
+      <button class="primary" on.click={controls.start(game.deal.ground.next(today.day()))}>
+        "Next hunt"
+      </button>
     }
   </div>
 }

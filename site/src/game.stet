@@ -47,7 +47,7 @@ tested claim match @hunt.story() {
 
 fn first_deal() -> Deal {
   Deal.from_query(router.query("level"), router.query("sea"), router.query("seed"))
-    else Deal.at_random(:level(progress.first_level_to_win()))
+    else Deal.at_random(progress.first_ground(@begun_on))
 }
 
 pub fn start(ground: Ground) {

@@ -68,3 +68,15 @@ test "a link gives the same sea and school a week later, in a browser that has s
   tab.click("Hunt again")
   expect player.reads("h2") == ["Sea 60"]
 }
+
+test "a catch in a sea leads to another, and a loss leads nowhere" {
+  set_time_limit(120s)
+  player = Player.at(open_tab("/?sea=60&seed=0"), :sea(60))
+  while not player.tab.is_visible("Hunt again") { player.tab.press("c") }
+  expect player.reads(".onward button") == ["Hunt again"]
+
+  player.tab.click("Hunt again")
+  player.catch_unaided(:sea(60))
+  player.tab.click("Next hunt")
+  expect player.reads("h2") is [heading] and heading.starts_with("Sea ") and heading != "Sea 60"
+}

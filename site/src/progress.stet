@@ -1,7 +1,8 @@
 // The stars and the days that the player has won, which the browser keeps.
 import json { Json }
 import storage
-import ./deal { LevelNumber }
+import ./deal { Ground }
+import ./rules/calendar { Day, sea_of }
 import ./rules/level { Level }
 import ./rules/levels { levels }
 import ./rules/logbook { Entry, Logbook }
@@ -28,6 +29,8 @@ pub fn log(entry: Entry) {
   if entry.stars > 0 { @saved_logbook.change(it => it.add(entry)) }
 }
 
-pub fn first_level_to_win() -> LevelNumber {
-  (levels.find_where(level => best(level) == 0) else 0) + 1
+// The first level that has no star, or else today's sea.
+pub fn first_ground(today: Day) -> Ground {
+  index = levels.find_where(level => best(level) == 0) else return :sea(sea_of(today))
+  :level(index + 1)
 }

@@ -1,4 +1,4 @@
-import test_tabs { css }
+import test_tabs { css, open_blank_tab }
 import ./helpers { Player }
 import ./rules/cell { Cell }
 
@@ -84,5 +84,30 @@ test "starting over forgets a hint, and the new school can be caught by its echo
   player.tab.click("Start over")
   player.catch_unaided(:level(9))
   expect stars_shown(player) == 3
-  expect player.reads(".onward button") == ["Hunt again"]
+  expect player.reads(".onward button") == ["Hunt again", "Next hunt"]
+}
+
+test "after the ninth level comes today's sea, and a sea's stars are kept apart" {
+  set_time_limit(300s)
+  tab = open_blank_tab()
+  tab.resize(700, 480)
+
+  // This is how the game saved stars before it had numbered seas.
+  eight_stars = `{"best_by_name":{"The Cove":1,"First Bubbles":1,"The Drop-off":1,"Seal Rock":1,`
+    + `"The Narrows":1,"Three Fingers":1,"The Skerries":1,"Black Sound":1}}`
+  tab.store(:local, "herring-progress", eight_stars)
+  tab.visit("/")
+  expect tab.texts(css("h2")) == ["Hunt 9 The Outer Bank"]
+  Player.at(tab, :level(9)).catch_unaided(:level(9))
+  tab.click("Next hunt")
+  expect tab.texts(css("h2")) == ["Sea 60"]
+  tab.visit("/")
+  expect tab.texts(css("h2")) == ["Sea 60"]
+
+  tab.visit("/?sea=3")
+  player = Player.at(tab, :sea(3))
+  player.catch_unaided(:sea(3))
+  expect stars_shown(player) == 3
+  tab.click("Hunts")
+  expect tab.is_visible("The Drop-off, 1 star") and tab.count(css(".grounds .won")) == 8 + 3
 }
