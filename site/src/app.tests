@@ -85,6 +85,19 @@ test "on a phone, the sea and every move are on the first screen" {
   expect lunge.y + lunge.height <= 700.0
 }
 
+test "the rules explain the seas and the streak" {
+  tab = open_tab("/")
+  tab.click("Rules")
+  expect tab.has_text(css(".rules"), "9999 numbered seas")
+  expect tab.has_text(css(".rules"), "with no hint, in a hunt begun that day")
+}
+
+test "on a phone, Hunts fits across the screen" {
+  tab = Player(1, 0, width: 340, height: 700).tab
+  tab.click("Hunts")
+  expect not tab.overflows_horizontally(css("dialog, .seas button"))
+}
+
 test "the page stays muted after a reload" {
   player = Player(1, 0)
   player.tab.click("Mute")

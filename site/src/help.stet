@@ -4,6 +4,7 @@ import widgets/dialog
 import ./keyboard
 import ./rules/call { farthest_middling, farthest_near }
 import ./rules/curtain { curtain_range, curtain_turns }
+import ./rules/listing { last_sea }
 
 pub view Help(on.close) {
   <dialog.Dialog aria-label="How to hunt" on.close={on.close()}>
@@ -53,6 +54,14 @@ view Rules() {
     <Rule title="The deep" icon={icons.hexagon}>
       "A school that flees into a " <b class="deep">"red"</b> " cell dives, and is lost. "
       "You can't swim there."
+    </Rule>
+    <Rule title="The seas" icon={icons.map}>
+      "Hunts has {last_sea} numbered seas, and a new one is today's each day. Every one can be won "
+      "for sure within par, if you use your curtains well."
+    </Rule>
+    <Rule title="The streak" icon={icons.flame}>
+      "Win a day by catching the school in its sea with no hint, in a hunt begun that day. Retries "
+      "and gambles count. Your streak is the days that you've won in a row."
     </Rule>
   </dl>
 }
