@@ -174,7 +174,8 @@ test "all through random hunts, a swim or a call that could end one is warned of
   player = Player(level, 0, width: 700, height: 480)
 
   // There's a hunt for each school that the player might be after, and the first is the page's.
-  var hunts = List.filled_by(player.sea.haunts.size, seed => Deal { ground: :level(level), seed }.begin())
+  var hunts =
+    List.filled_by(player.sea.haunts.size, seed => Deal { ground: :level(level), seed }.begin())
   while hunts[0].outcome is none {
     move = random_move(edit rng, hunts[0].position.whale)
     if hunts[0].position.refusal(move) is not none { continue }

@@ -5,15 +5,16 @@ set -eu
 cd "$(dirname "$0")/../.."
 
 # The costliest hint that's known is a late one in Black Sound, at 311 million.
+# In a numbered sea, it's a late one in Sea 147, at 147 million.
 limit=500000000
 
-# No level has more than 61 cells of water.
+# No level or sea has more than 61 cells of water.
 report=$(stet eval site/src/rules/old_whale.tests --for 5m --cost \
-  'asks_for_hint(each(0..levels.size), each(0..60))' \
-  'asks_for_late_hint(each(0..levels.size), each(0..61))')
+  'asks_for_hint(each(0..measured.size), each(0..60))' \
+  'asks_for_late_hint(each(0..measured.size), each(0..61))')
 echo "$report"
 
-for cases in 540 549; do
+for cases in 780 793; do
   echo "$report" | grep -q "=> ok (all $cases cases)$" || { echo "Not every hint was tried."; exit 1; }
 done
 

@@ -3,6 +3,7 @@ import ./helpers { is_sure_catch, random_move, wander }
 import ./hunt { Hunt }
 import ./level { Level }
 import ./levels { levels }
+import ./seas { numbered_sea }
 import ./stars { stars_for }
 
 // Her moves, when the school begins in the map's first haunt.
@@ -284,17 +285,20 @@ test "with six turns left, a swim toward a gamble that she'll go through with is
   expect hunt.outcome == :caught and not is_sure_catch(hunt)
 }
 
+// The levels, and the numbered seas whose hints were the costliest in a search of them all.
+const measured = levels + [147, 166, 637, 902].map(number => numbered_sea(number))
+
 // site/test/hint_work.sh measures the work that this takes. Seed 0 asks at the start of the level.
 fn asks_for_hint(index: Int, seed: Int) {
   var rng = random.new(seed)
-  level = levels[index]
+  level = measured[index]
   _ = advise(wander(edit rng, level, breath: level.breath(), tries: seed % 12).position)
 }
 
 // It measures this too. With five turns left she thinks furthest ahead, and a whale that has only
 // swum, here to any cell, has the largest cloud to think about.
 fn asks_for_late_hint(index: Int, cell: Int) {
-  level = levels[index]
+  level = measured[index]
   start = level.begin(level.sea.haunts.key_at(0)).position
   whale = level.sea.water.key_at(cell % level.sea.water.size)
   _ = advise(Position { ..start, whale, turn: start.breath - 5 })
