@@ -1,4 +1,5 @@
 // Which hunt is being played. A link can name one, so that a friend can try the same school.
+import json { Json }
 import ./rules/calendar { Day, sea_of }
 import ./rules/hunt { Hunt }
 import ./rules/level { Level }
@@ -11,6 +12,7 @@ pub type LevelNumber = Int where 1 <= it <= levels.size
 
 // Where a hunt takes place.
 pub type Ground = level(LevelNumber) | sea(SeaNumber)
+Ground is Json
 
 pub fn level_of(ground: Ground) -> Level {
   match ground {
@@ -31,6 +33,7 @@ pub fn Ground.next(self, today: Day) -> Ground {
 }
 
 pub data Deal { ground: Ground, seed: Int }
+Deal is Json
 
 pub fn Deal.at_random(ground: Ground) -> Deal { Deal { ground, seed: Random.below(1_000_000) } }
 

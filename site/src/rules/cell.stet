@@ -1,9 +1,11 @@
 // The grid of hexagons that a hunt is played on.
+import json { Json }
 
 // `row` counts southward. `column` counts eastward, from a line that leans half a cell to the east
 // with each row, so that a step in one direction changes both numbers in the same way everywhere.
 // The numbers are narrow so that the distance between any two cells fits in an Int.
 pub data Cell { column: i16, row: i16 }
+Cell is Json
 
 pub fn Cell.new(column: Int, row: Int) -> Cell { Cell { column: i16(column), row: i16(row) } }
 

@@ -83,6 +83,9 @@ pub fn Hunt.story(self) -> [Step]? {
   if @outcome is none { none } else { @steps[..] }
 }
 
+// The moves that have been made, which are no secret.
+pub fn Hunt.moves(self) -> List<Move> { @steps.filter_map(step => step.move) }
+
 // A lunge is judged by this, which is what the player knew when they made it.
 pub fn Hunt.cloud_before_last_move(self) -> read Cloud {
   @steps[max(@steps.size - 2, 0)].position.cloud

@@ -1,10 +1,12 @@
 // All that the player can see of a hunt, and which moves it allows.
+import json { Json }
 import ./call { Call }
 import ./cell { Cell }
 import ./cloud { Cloud }
 import ./curtain { Curtain, curtain_range }
 
 pub type Move = call | swim(Cell) | blow(Cell) | lunge(Cell)
+Move is Json
 
 pub type Refusal =
   | hunt_is_over
