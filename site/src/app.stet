@@ -1,6 +1,7 @@
 // Herring in the Dark is a pursuit puzzle, in which a humpback hunts a school that it can't see.
 import icons { Icon }
 import widgets/toasts
+import ./bookmark { Bookmark }
 import ./chart { Chart }
 import ./ending { Ending }
 import ./game
@@ -13,14 +14,21 @@ import ./sound
 import ./stage { Stage }
 
 // Every move is a real one, so the page can't find the school by trying moves on a copy of the
-// hunt.
-claim never uses Hunt.play except [game.play]
+// hunt. The only others are the kept hunt's, which are played again as the page opens.
+claim never uses Hunt.play except [game.play, Bookmark.resume]
+claim never uses Bookmark.resume except [game.resume_kept_hunt]
 
 // Every hint goes through the one function that counts it against the third star.
 claim never uses old_whale.advise except [game.ask_old_whale]
 
 var shows_chart = false
 var shows_help = false
+
+task welcome_back {
+  if game.opened_with_kept_hunt {
+    toasts.show("Your hunt in {game.level.name} is as you left it.")
+  }
+}
 
 view Page() {
   <main class="dark game" on.keydown={keyboard.press(event)}>

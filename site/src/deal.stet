@@ -50,6 +50,13 @@ pub fn Deal.from_query(level: Str?, sea: Str?, seed: Str?) -> Deal? {
   if given_seed is some(given) { Deal { ground, seed: given } } else { Deal.at_random(ground) }
 }
 
+// Whether a page that's opened with this query should pick up a hunt of this deal. It should unless
+// the query is a link to another place, or names another seed.
+pub fn Deal.suits_query(self, level: Str?, sea: Str?, seed: Str?) -> Bool {
+  linked = Deal.from_query(level, sea, seed) else return true
+  linked.ground == @ground and (linked.seed == @seed or seed?.to_int() is none)
+}
+
 pub fn Deal.query(self) -> Text {
   match @ground {
     :level(number) => "?level={number}&seed={@seed}"

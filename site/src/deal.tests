@@ -37,3 +37,18 @@ test "a sea's link with no seed, or a bad one, deals at random" {
 test "a level without a seed is no link, so it doesn't win over a sea" {
   expect Deal.from_query("3", "60", none)?.ground == Ground.sea(60)
 }
+
+// Whether the query suits a hunt on level 3, and one in Sea 3. Both have seed 7.
+fn suited(level: Str?, sea: Str?, seed: Str?) -> List<Bool> {
+  [Ground.level(3), :sea(3)].map(ground => Deal { ground, seed: 7 }.suits_query(level, sea, seed))
+}
+
+test "a kept hunt suits no valid link, a link with its very seed, and its sea with no seed" {
+  expect suited(each(none, some("3"), some("4")), each(none, some("0")), none) == [true, true]
+  expect suited(none, none, "8") == [true, true]
+  expect suited("3", each(none, some("3")), "7") == [true, false]
+  expect suited(none, "3", each(none, some("x"), some("7"))) == [false, true]
+  expect suited("3", "3", none) == [false, true]
+  expect suited("3", none, "8") == [false, false] and suited(none, "3", "8") == [false, false]
+  expect suited("4", "3", "7") == [false, false] and suited(none, "4", none) == [false, false]
+}

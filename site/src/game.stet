@@ -1,19 +1,28 @@
 // The hunt that's being played, and its replay.
 import router
+import ./bookmark { Bookmark }
 import ./deal { Deal, Ground, level_of }
+import ./kept
 import ./picture/scene { Change }
 import ./progress
 import ./rules/cell { Cell }
+import ./rules/hunt { Hunt }
 import ./rules/logbook { Entry }
 import ./rules/old_whale { Advice }
 import ./rules/position { Move }
 import ./rules/stars { stars_for }
 import ./today
 
-var begun_on = today.day()
-pub var deal = first_deal()
-pub var hunt = @deal.begin()
-pub var has_had_hint = false
+data Resumed { bookmark: Bookmark, hunt: Hunt }
+
+// The kept hunt, if the page opened with that.
+var resumed = resume_kept_hunt()
+pub live opened_with_kept_hunt = @resumed is not none
+
+var begun_on = @resumed?.bookmark.begun_on else today.day()
+pub var deal = @resumed?.bookmark.deal else first_deal()
+pub var hunt = @resumed?.hunt else @deal.begin()
+pub var has_had_hint = @resumed?.bookmark.has_had_hint else false
 
 // The change that the picture shows. `changes` counts them, so that it can tell when there's
 // another.
@@ -21,7 +30,7 @@ pub var change = Change.at_rest(@hunt.position)
 pub var changes = 0
 
 // How many moves into the hunt that change is. Only a replay takes this back.
-pub var shown_step = 0
+pub var shown_step = @hunt.moves().size
 
 pub live level = level_of(@deal.ground)
 pub live stars_won = stars_for(@hunt, @level.par, @has_had_hint)
@@ -45,6 +54,19 @@ tested claim match @hunt.story() {
     @change.after == story[@shown_step].position and @change.move == story[@shown_step].move
 }
 
+fn resume_kept_hunt() -> Resumed? {
+  bookmark = try kept.read()
+  if not bookmark.deal.suits_query(
+    router.query("level"),
+    router.query("sea"),
+    router.query("seed"),
+  ) {
+    return none
+  }
+
+  Resumed { bookmark, hunt: try bookmark.resume() }
+}
+
 fn first_deal() -> Deal {
   Deal.from_query(router.query("level"), router.query("sea"), router.query("seed"))
     else Deal.at_random(progress.first_ground(@begun_on))
@@ -54,6 +76,7 @@ pub fn start(ground: Ground) {
   // A link's hunt is left behind, so a reload shouldn't go back to it.
   if router.query("seed") is not none or router.query("sea") is not none { router.replace("/") }
 
+  kept.replace(none)
   replay.stop()
   @begun_on = today.day()
   @deal = Deal.at_random(ground)
@@ -67,6 +90,7 @@ pub fn play(move: Move) {
   before = copy @hunt.position
   @hunt.play(move)
   show(@shown_step + 1, Change { before, move, after: @hunt.position })
+  kept.replace(Bookmark.of(@deal, @hunt, @begun_on, @has_had_hint))
   if @entry is some(entry) { progress.log(entry) } else { progress.record(@level, @stars_won) }
 }
 

@@ -1,5 +1,5 @@
 // What the page tests share.
-import test_tabs { BrowserTab, TestColor, css, open_blank_tab, wait }
+import test_tabs { BrowserTab, TestColor, css, open_blank_tab, open_tab, wait }
 import ./deal { Deal, Ground, level_of }
 import ./picture/layout { Layout, Point, center_of }
 import ./rules/cell { Cell }
@@ -135,4 +135,15 @@ pub fn Player.catch_unaided(self, ground: Ground) {
 
 pub fn opening(cells: Int) -> Text {
   "The school hides in one of {cells} glowing cells. Call to find out which."
+}
+
+pub const first_moves_in_sea_60: List<Move> = [
+  :swim(Cell(4, 6)), :swim(Cell(2, 7)), :blow(Cell(-1, 6)), :call,
+]
+
+// Leaves a hunt in Sea 60 under way, with three turns taken.
+pub fn partway_through_sea_60() -> Player {
+  player = Player.at(open_tab("/?sea=60&seed=0"), :sea(60))
+  player.play(first_moves_in_sea_60)
+  player
 }

@@ -13,7 +13,7 @@ live news = match controls.notice {
   some(:hint(advice)) => words.hint(advice, @position)
   some(:no_hint) => "The old whale sees no way from here. Play on, or start over."
   some(:tap_again) => "This is only a preview. Tap the same cell again to do it."
-  none => words.report(game.change.move, @position)
+  none => words.report(game.hunt.moves().last(), @position)
 }
 
 pub view Panel() {

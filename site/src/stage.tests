@@ -228,14 +228,9 @@ test "the whale is drawn in just its own cell, as it's played and in the replay"
   }
 }
 
-// Makes the Drop-off's first call, and looks along the word that floats over the whale. It returns
-// the echoes whose colors are there, and the word's width.
-fn word_after_call(seed: Int) -> (Set<Echo>, Int) {
-  player = Player(3, seed)
-  player.tab.set_frame_rate(4)
-  player.play([:call])
-  wait(1s)
-
+// Looks along the word that floats over the whale at its start. It returns the echoes whose colors
+// are there, and the word's width.
+fn word_over_whale(player: Player) -> (Set<Echo>, Int) {
   var echoes = Set<Echo>(), inked = List<Int>()
   for x in -80..=80 by 2 {
     color = player.color_at(center_of(player.sea.whale_start) + Point { x: F64(x), y: -50.0 })
@@ -249,8 +244,18 @@ fn word_after_call(seed: Int) -> (Set<Echo>, Int) {
     inked.push(x)
   }
 
-  player.tab.close()
   (echoes, (inked.last() else 0) - (inked.first() else 0))
+}
+
+// The word after the Drop-off's first call.
+fn word_after_call(seed: Int) -> (Set<Echo>, Int) {
+  player = Player(3, seed)
+  player.tab.set_frame_rate(4)
+  player.play([:call])
+  wait(1s)
+  word = word_over_whale(player)
+  player.tab.close()
+  word
 }
 
 test "the word that floats up from a call has its echo's color and length" {
@@ -258,4 +263,37 @@ test "the word that floats up from a call has its echo's color and length" {
   (near, middling, far) = (word_after_call(5), word_after_call(7), word_after_call(8))
   expect [near.0.keys(), middling.0.keys(), far.0.keys()] == [[:near], [:middling], [:far]]
   expect far.1 < near.1 < middling.1
+}
+
+test "a hunt that comes back has its whale, its cloud and its curtain's countdown" {
+  set_time_limit(300s)
+  player = helpers.partway_through_sea_60()
+  player.tab.resize(1280, 800, pixel_ratio: 2.0)
+  cloud = [Cell(3, 3), Cell(4, 3), Cell(1, 4), Cell(-1, 6), Cell(-2, 7), Cell(-2, 8)]
+  numbers = numbered_borders(player)
+  expect numbers.map(it => it.1) == [2]
+  for _ in 0..2 {
+    player.tab.reload()
+
+    // The whale's tail lies over the top of (2,8), so that cell is judged by its middle.
+    expect player.glowing_cells(Cell(2, 7)).filter(cell => cell != Cell(2, 8)) == cloud
+    expect player.color_at(center_of(Cell(2, 8))).g < 50
+    expect cells_with_whale(player).filter(cell => not cloud.has(cell)) == [Cell(2, 7)]
+    expect numbered_borders(player) == numbers
+  }
+}
+
+test "a hunt that comes back doesn't show its last call again" {
+  set_time_limit(120s)
+  player = Player(3, 7)
+  player.tab.set_frame_rate(4)
+  player.play([:call])
+  wait(1s)
+  expect word_over_whale(player).0.keys() == [:middling]
+  player.tab.reload()
+  expect player.turns_taken() == 1
+  for _ in 0..4 {
+    wait(500ms)
+    expect word_over_whale(player).0.is_empty()
+  }
 }
