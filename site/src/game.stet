@@ -35,6 +35,7 @@ pub var shown_step = @hunt.moves().size
 pub live level = level_of(@deal.ground)
 pub live stars_won = stars_for(@hunt, @level.par, @has_had_hint)
 pub live last_step = (@hunt.story()?.size else 1) - 1
+live bookmark = Bookmark.of(@deal, @hunt, @begun_on, @has_had_hint)
 
 // What the logbook is told of this hunt. A level has no place there.
 pub live entry: Entry? = match @deal.ground {
@@ -55,8 +56,8 @@ tested claim match @hunt.story() {
 }
 
 fn resume_kept_hunt() -> Resumed? {
-  bookmark = try kept.read()
-  if not bookmark.deal.suits_query(
+  found = try kept.read()
+  if not found.deal.suits_query(
     router.query("level"),
     router.query("sea"),
     router.query("seed"),
@@ -64,7 +65,7 @@ fn resume_kept_hunt() -> Resumed? {
     return none
   }
 
-  Resumed { bookmark, hunt: try bookmark.resume() }
+  Resumed { bookmark: found, hunt: try found.resume() }
 }
 
 fn first_deal() -> Deal {
@@ -90,13 +91,17 @@ pub fn play(move: Move) {
   before = copy @hunt.position
   @hunt.play(move)
   show(@shown_step + 1, Change { before, move, after: @hunt.position })
-  kept.replace(Bookmark.of(@deal, @hunt, @begun_on, @has_had_hint))
+  kept.replace(@bookmark)
   if @entry is some(entry) { progress.log(entry) } else { progress.record(@level, @stars_won) }
 }
 
 pub fn ask_old_whale() -> Advice? {
-  advice = old_whale.advise(@hunt.position)
-  if advice is not none { @has_had_hint = true }
+  advice = try old_whale.advise(@hunt.position)
+
+  // A reload mustn't wipe the hint out. But it's no move, so it can't displace another tab's hunt.
+  is_kept = @bookmark is not none and kept.read() == @bookmark
+  @has_had_hint = true
+  if is_kept { kept.replace(@bookmark) }
   advice
 }
 

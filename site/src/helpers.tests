@@ -141,6 +141,11 @@ pub const first_moves_in_sea_60: List<Move> = [
   :swim(Cell(4, 6)), :swim(Cell(2, 7)), :blow(Cell(-1, 6)), :call,
 ]
 
+// With seed 0, these go on from those to a sure catch on par.
+pub const last_moves_in_sea_60: List<Move> = [
+  :swim(Cell(2, 5)), :call, :swim(Cell(0, 5)), :call, :swim(Cell(2, 4)), :lunge(Cell(4, 3)),
+]
+
 // Leaves a hunt in Sea 60 under way, with three turns taken.
 pub fn partway_through_sea_60() -> Player {
   player = Player.at(open_tab("/?sea=60&seed=0"), :sea(60))

@@ -1,14 +1,12 @@
 // Picking up a hunt where it was left. stage.tests reads one back from the canvas.
 import test_tabs { BrowserTab, css, open_tab, wait }
-import ./helpers { Player, partway_through_sea_60, settle }
+import ./helpers {
+  Player, first_moves_in_sea_60, last_moves_in_sea_60, partway_through_sea_60, settle,
+}
 import ./rules/cell { Cell }
 import ./rules/position { Move }
 
 with test_tabs
-
-const last_moves_in_sea_60: List<Move> = [
-  :swim(Cell(2, 5)), :call, :swim(Cell(0, 5)), :call, :swim(Cell(2, 4)), :lunge(Cell(4, 3)),
-]
 
 fn messages(tab: BrowserTab) -> List<Text> {
   tab.texts(css(".toast")).map(text => text.replace(" ×", ""))
@@ -205,4 +203,57 @@ test "with no room to keep a move, play goes on, and the hunt doesn't come back 
   player.tab.set_storage_full(false)
   player.play(last_moves_in_sea_60[2..3])
   expect_hunt(open_tab("/"), "Sea 60", 6)
+}
+
+// Plays the hunt in Sea 60 to its catch. It returns the stars, and the streak if that's shown.
+fn finish(player: Player, moves: [Move] = last_moves_in_sea_60) -> (Int, List<Text>) {
+  player.play(moves)
+  (player.tab.count(css(".feats .won")), player.reads(".ending .streak"))
+}
+
+test "a hint still costs the third star and the day after a reload, whenever it was asked for" {
+  set_time_limit(300s)
+  moves_before_hint = each(0, 2, 4)
+  player = Player.at(open_tab("/?sea=60&seed=0"), :sea(60))
+  player.play(first_moves_in_sea_60[..moves_before_hint])
+  player.tab.press("h")
+  player.play(first_moves_in_sea_60[moves_before_hint..])
+  player.tab.reload()
+  expect_back_in_sea_60(player)
+  expect finish(player) == (2, [])
+}
+
+test "a hint in another tab neither displaces the kept hunt nor counts against it" {
+  set_time_limit(300s)
+  first = partway_through_sea_60()
+  behind = Player.at(open_tab("/"), :sea(60))
+  unmoved = Player(1, 4)
+  first.play(last_moves_in_sea_60[..1])
+  for other in [behind, unmoved] {
+    other.tab.press("h")
+    expect other.news().starts_with("The old whale would")
+    other.tab.close()
+  }
+
+  first.tab.reload()
+  expect finish(first, moves: last_moves_in_sea_60[1..]) == (3, ["Streak: 1"])
+}
+
+test "a hint doesn't keep again a hunt that another tab has ended" {
+  set_time_limit(180s)
+  first = Player(3, 0)
+  first.play([:call, :call])
+  second = Player.at(open_tab("/"), :level(3))
+  first.play([:call])
+  second.tab.press("h")
+  expect second.news().starts_with("The old whale would") and second.tab.stored(:local, key) is none
+}
+
+test "with no room to keep a hint, the hunt doesn't come back without it" {
+  set_time_limit(180s)
+  player = partway_through_sea_60()
+  player.tab.set_storage_full(true)
+  player.tab.press("h")
+  player.tab.reload()
+  expect_afresh(player.tab, "Sea 60")
 }

@@ -189,3 +189,21 @@ test "stars won early don't win the day, and a hunt that passes midnight does" {
   expect tab.texts(css("h2")) == ["Sea 61 A mouthful of herring"]
   expect streak_at_ending(tab) == ["Streak: 1"] and offer(tab) == ("Sea 62", 0, "Streak: 1")
 }
+
+// This is noon on 28 February 2027.
+test "a hunt that comes back after midnight can win only the day that it was begun on"
+    with Clock = FakeClock { ms: 1_803_816_000_000 } {
+  set_time_limit(300s)
+  (begun_at, streak) = each(("2027-02-28T23:00:00Z", 0), ("2027-03-01T23:00:00Z", 1))
+  tab = small_tab()
+  tab.visit("/")
+  leave_until(tab, begun_at)
+  tab.visit("/?sea=60&seed=0")
+  player = Player.at(tab, :sea(60))
+  player.play(helpers.first_moves_in_sea_60)
+  leave_for(tab, 2h)
+  tab.reload()
+  player.play(helpers.last_moves_in_sea_60)
+  expect tab.count(css(".feats .won")) == 3
+  expect streak_at_ending(tab).size == streak and offer(tab).2 == "Streak: {streak}"
+}
