@@ -114,6 +114,9 @@ canvas.aimed { cursor: pointer }
 .legend li { display: flex; align-items: center; gap: 0.6rem; margin: 0; font-size: 0.85rem; color: var(--dim) }
 .legend svg { color: var(--middling) }
 
+/* During a hunt, a message goes at the sea's rim, clear of the buttons. */
+.game:not(:has(.ending)) .toasts { --toasts-inset: var(--sea-top, 0.5rem) auto auto 0.5rem }
+
 /* The end of a hunt */
 
 .ending { gap: 1.6rem }
@@ -176,6 +179,7 @@ dialog h2 { margin: 0; font: 1.6rem var(--font-heading) }
     grid-template: "header" auto "sea" min(92vw, 52svh) "panel" 1fr / minmax(0, 1fr);
     height: auto;
     min-height: 100dvh;
+    --sea-top: 2.6rem;
   }
 
   .game > header { padding: 0.2rem 0.4rem 0.2rem 1rem }

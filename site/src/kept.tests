@@ -116,7 +116,6 @@ test "a hunt is kept from its first move, which may be a curtain, until another 
   expect player.reads(".tools button")[1] == "Curtain ×3"
   expect player.news() == news and news.starts_with("A curtain rises")
 
-  wait(6s)
   tab.click("Start over")
   tab.reload()
   expect_afresh(tab, "Hunt 1 The Cove")
@@ -256,4 +255,16 @@ test "with no room to keep a hint, the hunt doesn't come back without it" {
   player.tab.press("h")
   player.tab.reload()
   expect_afresh(player.tab, "Sea 60")
+}
+
+test "the message covers no button" {
+  set_time_limit(180s)
+  (width, height) = each((1280, 800), (375, 700), (700, 380))
+  player = Player(9, 0, width: width, height: height)
+  player.play([:call])
+  player.tab.reload()
+  wait(1s)
+  message = player.tab.bounding_box(css(".toast"))
+  buttons = player.tab.bounding_boxes(css("header button, .panel button"))
+  expect not buttons.any(button => button.overlaps(message))
 }
