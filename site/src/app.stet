@@ -3,6 +3,7 @@ import icons { Icon }
 import widgets/toasts
 import ./bookmark { Bookmark }
 import ./chart { Chart }
+import ./controls
 import ./ending { Ending }
 import ./game
 import ./help { Help }
@@ -20,6 +21,9 @@ claim never uses Bookmark.resume except [game.resume_kept_hunt]
 
 // Every hint goes through the one function that counts it against the third star.
 claim never uses old_whale.advise except [game.ask_old_whale]
+
+// Only a move that the player has just made is sounded, and so none of a kept hunt's.
+claim never uses sound.play except [controls.attempt]
 
 var shows_chart = false
 var shows_help = false

@@ -12,6 +12,14 @@ Bookmark is Json { is_saved = true }
 
 // A hunt has a bookmark from its first move until it ends.
 pub fn Bookmark.of(deal: Deal, hunt: Hunt, begun_on: Day, has_had_hint: Bool) -> Bookmark? {
+  claim (result is none) == (hunt.outcome is not none or hunt.moves().is_empty())
+  claim if result is some(it) {
+    it.deal == deal
+      and it.moves == hunt.moves()
+      and it.begun_on == begun_on
+      and it.has_had_hint == has_had_hint
+  }
+
   moves = hunt.moves()
   if moves.is_empty() or hunt.outcome is not none { return none }
   Bookmark { deal, moves, begun_on, has_had_hint }
@@ -19,10 +27,21 @@ pub fn Bookmark.of(deal: Deal, hunt: Hunt, begun_on: Day, has_had_hint: Bool) ->
 
 // The hunt as it was left. It's none if the moves don't lead to one that's under way.
 pub fn Bookmark.resume(self) -> Hunt? {
+  // It has the deal's own school and every move, and isn't over.
+  claim if result is some(resumed) {
+    identical(resumed.beginning(), @deal.begin().beginning())
+      and resumed.moves() == @moves
+      and resumed.outcome is none
+  }
+
   var hunt = @deal.begin()
   for move in @moves {
     hunt.play(move) catch _ { return none }
   }
 
   if @moves.is_empty() or hunt.outcome is not none { none } else { hunt }
+}
+
+pub proof fn reads_back(bookmark: Bookmark) {
+  claim json.try_decode<Bookmark>(json.encode(bookmark)) == bookmark
 }

@@ -57,11 +57,7 @@ tested claim match @hunt.story() {
 
 fn resume_kept_hunt() -> Resumed? {
   found = try kept.read()
-  if not found.deal.suits_query(
-    router.query("level"),
-    router.query("sea"),
-    router.query("seed"),
-  ) {
+  if not found.deal.suits_query(router.query("level"), router.query("sea"), router.query("seed")) {
     return none
   }
 

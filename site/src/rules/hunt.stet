@@ -70,6 +70,7 @@ pub fn Hunt.new(sea: Sea, school: Cell, breath: Int, curtains: Int) -> Hunt {
   claim result.position.curtains.is_empty() and result.position.curtains_left == curtains
   claim result.position.turn == 0 and result.position.breath == breath
   claim result.steps.size == 1 and result.steps[0].school == school
+  claim result.moves().is_empty()
 
   position = Position { cloud: Cloud(sea), whale: sea.whale_start, curtains_left: curtains, breath }
   Hunt { position, outcome: none, school, steps: [Step { move: none, position, school }] }
@@ -85,6 +86,9 @@ pub fn Hunt.story(self) -> [Step]? {
 
 // The moves that have been made, which are no secret.
 pub fn Hunt.moves(self) -> List<Move> { @steps.filter_map(step => step.move) }
+
+// The sea, the whale and the school as the hunt began.
+pub spec fn Hunt.beginning(self) -> Step { @steps[0] }
 
 // A lunge is judged by this, which is what the player knew when they made it.
 pub fn Hunt.cloud_before_last_move(self) -> read Cloud {
@@ -186,6 +190,9 @@ pub fn Hunt.play(edit self, move: Move) {
   claim if succeeds {
     identical(@steps, old @steps + [Step { move, position: @position, school: @school }])
   }
+
+  claim if succeeds { @moves() == old @moves() + [move] }
+  claim identical(@beginning(), old @beginning())
 
   // A swim or a curtain does just what its preview showed.
   claim if succeeds and move is :swim(_) | :blow(_) {
