@@ -1,5 +1,5 @@
 import test_tabs { css, open_blank_tab }
-import ./helpers { Player }
+import ./helpers { Player, first_moves_in_sea_60, last_moves_in_sea_60 }
 import ./rules/cell { Cell }
 
 with test_tabs
@@ -75,6 +75,47 @@ test "saved stars that can't be read count as none" {
   player.tab.store(:local, "herring-progress", `{"best_by_name":{"The Cove":7}}`)
   player.tab.visit("/")
   expect player.reads("h2") == ["Hunt 1 The Cove"]
+}
+
+// Today is 1 March 2027, which is day 20878.
+test "a bad entry in the saved seas costs no other star or day" {
+  set_time_limit(300s)
+  saved_text = each(
+    `{"best_by_sea":[[59,3],[58,2],[7,4]],"won_days":[20876,20877]}`,
+    `{"best_by_sea":[[59,3],[58,2],[0,1]],"won_days":[20876,20877]}`,
+    `{"best_by_sea":[[59,3],[58,2]],"won_days":[20876,"x",20877]}`,
+  )
+
+  tab = open_blank_tab()
+  tab.store(:local, "herring-seas", saved_text)
+  tab.visit("/?sea=60&seed=0")
+  player = Player.at(tab, :sea(60))
+  tab.click("Hunts")
+  expect player.reads(".today .streak") == ["Streak: 2"] and player.reads(".toast").is_empty()
+  tab.press("escape")
+
+  player.play(first_moves_in_sea_60 + last_moves_in_sea_60)
+  expect player.reads(".ending .streak") == ["Streak: 3"]
+  expect tab.stored(:local, "herring-seas")
+    == `{"best_by_sea":[[59,3],[58,2],[60,3]],"won_days":[20876,20877,20878]}`
+}
+
+test "a bad entry in the levels' stars costs no other level's" {
+  set_time_limit(120s)
+  tab = open_blank_tab()
+  saved_text = `{"best_by_name":{"First Bubbles":3,"The Narrows":2,"Black Sound":4}}`
+  tab.store(:local, "herring-progress", saved_text)
+  tab.visit("/?level=1&seed=1")
+  player = Player.at(tab, :level(1))
+  others = ["First Bubbles, 3 stars", "The Narrows, 2 stars", "Black Sound, 0 stars"]
+  tab.click("Hunts")
+  expect others.all(label => tab.is_visible(label)) and player.reads(".toast").is_empty()
+  tab.press("escape")
+
+  win_for_sure(player)
+  tab.reload()
+  tab.click("Hunts")
+  expect others.all(label => tab.is_visible(label)) and tab.is_visible("The Cove, 3 stars")
 }
 
 test "starting over forgets a hint, and the new school can be caught by its echoes alone" {
