@@ -11,10 +11,12 @@ import ./rules/stars { Stars }
 data Progress { best_by_name: Map<Text, Stars> = Map() }
 Progress is Json
 
-live saved = storage.slot("herring-progress", Progress {})
+fn Progress.read(text: Str) -> Progress? { json.try_decode<Progress>(text) }
+
+live saved = storage.slot("herring-progress", Progress {}, from_text: Progress.read)
 
 // The seas have a slot of their own, which a tab that still has the older page won't overwrite.
-live saved_logbook = storage.slot("herring-seas", Logbook())
+live saved_logbook = storage.slot("herring-seas", Logbook(), from_text: Logbook.read)
 pub live logbook = @saved_logbook.value
 
 pub fn best(level: Level) -> Stars { @saved.value.best_by_name.get(level.name) else 0 }

@@ -1,6 +1,8 @@
 import test_tabs { css, open_blank_tab }
+import ./deal { LevelNumber }
 import ./helpers { Player, first_moves_in_sea_60, last_moves_in_sea_60 }
 import ./rules/cell { Cell }
+import ./rules/helpers as rule_helpers { Damage, shuffled_entries }
 
 with test_tabs
 
@@ -151,4 +153,21 @@ test "after the ninth level comes today's sea, and a sea's stars are kept apart"
   expect stars_shown(player) == 3
   tab.click("Hunts")
   expect tab.is_visible("The Drop-off, 1 star") and tab.count(css(".grounds .won")) == 8 + 3
+}
+
+test "whatever bad entries are among them, just the levels' good stars are read" (
+  stars: List<(LevelNumber, Stars)>,
+  bad_stars: List<(LevelNumber, Damage)>,
+  seed: Int,
+) {
+  good = stars.map(((level, won)) => (levels[level - 1].name, won))
+  entries = shuffled_entries(
+    good.map(((name, won)) => "\"{name}\":{won}"),
+    bad_stars.map(((level, bad)) => "\"{levels[level - 1].name}\":{bad.outside(0, 3)}"),
+    seed,
+  )
+
+  found = Progress.read("\{\"best_by_name\":\{{entries}}}") else panic("the whole record was lost")
+  expect found.best_by_name.all((name, won) => good.has((name, won)))
+  expect good.all(((name, won)) => found.best_by_name.get(name) is some(best) and best >= won)
 }

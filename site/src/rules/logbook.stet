@@ -17,6 +17,8 @@ pub Logbook is Json
 
 pub fn Logbook.new() -> Logbook { Logbook {} }
 
+pub fn Logbook.read(saved: Str) -> Logbook? { json.try_decode<Logbook>(saved) }
+
 pub fn Logbook.best(self, sea: SeaNumber) -> Stars { @best_by_sea.get(sea) else 0 }
 
 pub fn Logbook.add(edit self, entry: Entry) {

@@ -1,3 +1,5 @@
+import ./helpers { Damage, shuffled_entries }
+
 // 1 March 2027, which is the day of Sea 60.
 const march_1 = 20_878
 
@@ -46,3 +48,47 @@ test "a sea keeps its best stars" {
   logbook = logbook_of([1, 3, 2].map(stars => Entry { ..win_on(march_1), stars }))
   expect logbook.best(60) == 3 and logbook.best(61) == 0
 }
+
+// There are few of these, so that a bad entry often names a sea that has a good one.
+type FewSeas = Int where 1 <= it <= 4
+
+test "whatever bad entries are among them, just the good stars and days are read" (
+  stars: List<(FewSeas, Stars)>,
+  days: List<Day>,
+  bad_stars: List<(FewSeas, Damage)>,
+  bad_days: List<Damage>,
+  seed: Int,
+) {
+  sea_entries = shuffled_entries(
+    stars.map(((sea, won)) => "[{sea},{won}]"),
+    bad_stars.flat_map(((sea, bad)) => {
+      ["[{sea},{bad.outside(0, 3)}]", "[{bad.outside(1, 9999)},3]", bad.outside(0, 0), "[{sea}]"]
+    }),
+    seed,
+  )
+
+  day_entries = shuffled_entries(
+    days.map(day => "{day}"),
+    bad_days.map(bad => bad.outside(-719_528, 2_932_896)),
+    seed,
+  )
+
+  logbook = Logbook.read("\{\"best_by_sea\":[{sea_entries}],\"won_days\":[{day_entries}]}")
+    else panic("the whole record was lost")
+  expect logbook.won_days == Set.of(days.map(day => Int(day)))
+  expect Set.of(logbook.best_by_sea.keys()) == Set.of(stars.map(((sea, _)) => SeaNumber(sea)))
+  expect stars.all(((sea, won)) => logbook.best(sea) >= won and stars.has((sea, logbook.best(sea))))
+}
+
+test "if one half of the record is bad, the other is still read" (bad: Damage) {
+  half = bad.outside(0, 0)
+  expect Logbook.read("\{\"best_by_sea\":{half},\"won_days\":[5]}")?.streak(5) == 1
+  expect Logbook.read("\{\"best_by_sea\":[[5,2]],\"won_days\":{half}}")?.best(5) == 2
+}
+
+test "a logbook reads back as it was saved" (entries: List<Entry>, wins: List<Day>) {
+  logbook = logbook_of(entries + wins.map(win_on))
+  expect Logbook.read(json.encode(logbook)) == logbook
+}
+
+expect Logbook.read(each("", "nonsense", "null", "[]", `{"won_days":[5]`)) is none
