@@ -6,12 +6,25 @@ import ./rules/calendar { Day, sea_of }
 import ./rules/level { Level }
 import ./rules/levels { levels }
 import ./rules/logbook { Entry, Logbook }
+import ./rules/salvage
 import ./rules/stars { Stars }
 
 data Progress { best_by_name: Map<Text, Stars> = Map() }
 Progress is Json
 
-fn Progress.read(text: Str) -> Progress? { json.try_decode<Progress>(text) }
+fn Progress.add(edit self, name: Str, won: Stars) {
+  @best_by_name[name] = max(won, @best_by_name.get(name) else 0)
+}
+
+// Skips any level's stars that are unreadable or out of range.
+fn Progress.read(text: Str) -> Progress? {
+  var progress = Progress {}
+  for piece in try salvage.pieces<Progress>(text) {
+    for name, won in piece.best_by_name { progress.add(name, won) }
+  }
+
+  progress
+}
 
 live saved = storage.slot("herring-progress", Progress {}, from_text: Progress.read)
 
@@ -24,7 +37,7 @@ pub fn best(level: Level) -> Stars { @saved.value.best_by_name.get(level.name) e
 pub fn record(level: Level, won: Stars) {
   if won == 0 { return }
   name = level.name
-  @saved.change(it => it.best_by_name[name] = max(won, it.best_by_name.get(name) else 0))
+  @saved.change(it => it.add(name, won))
 }
 
 pub fn log(entry: Entry) {

@@ -2,6 +2,7 @@
 import json { Json }
 import ./calendar { Day, sea_of }
 import ./listing { SeaNumber }
+import ./salvage
 import ./stars { Stars }
 
 // How a hunt in a numbered sea went. It has a star just if the school was caught.
@@ -17,7 +18,16 @@ pub Logbook is Json
 
 pub fn Logbook.new() -> Logbook { Logbook {} }
 
-pub fn Logbook.read(saved: Str) -> Logbook? { json.try_decode<Logbook>(saved) }
+// Skips any entry that's unreadable or out of range. A sea that's listed twice has its best.
+pub fn Logbook.read(saved: Str) -> Logbook? {
+  var logbook = Logbook()
+  for piece in try salvage.pieces<Logbook>(saved) {
+    for sea, stars in piece.best_by_sea { logbook.best_by_sea[sea] = max(logbook.best(sea), stars) }
+    for day in piece.won_days { logbook.won_days.add(Day.of(day) else continue) }
+  }
+
+  logbook
+}
 
 pub fn Logbook.best(self, sea: SeaNumber) -> Stars { @best_by_sea.get(sea) else 0 }
 
