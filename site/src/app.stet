@@ -4,7 +4,7 @@ import widgets/toasts
 import ./bookmark { Bookmark }
 import ./chart { Chart }
 import ./controls
-import ./ending { Ending }
+import ./ending { BrowserCopier, Copier, Ending }
 import ./game
 import ./help { Help }
 import ./keyboard
@@ -24,6 +24,8 @@ claim never uses old_whale.advise except [game.ask_old_whale]
 
 // Only a move that the player has just made is sounded, and so none of a kept hunt's.
 claim never uses sound.play except [controls.attempt]
+
+with Copier = BrowserCopier {}
 
 var shows_chart = false
 var shows_help = false

@@ -53,9 +53,22 @@ view Onward(is_won: Bool) {
   </div>
 }
 
+// The clipboard is behind a port, so that a test can have it refuse or be slow.
+pub port Copier {
+  write(text: Str) within forever -> copied | refused
+}
+
+pub data BrowserCopier {}
+
+pub BrowserCopier is Copier {
+  fn write(self, text: Str) -> Copier.write {
+    if await Clipboard.write(text) { :copied } else { :refused }
+  }
+}
+
 fn copy_link() {
   link = window.location.origin + window.location.pathname + game.deal.query()
-  if await Clipboard.write(link) {
+  if await Copier.write(link) is :copied {
     toasts.show("The link is copied.", kind: :success)
   } else {
     toasts.show("Send them this link: {link}", duration: 0s)

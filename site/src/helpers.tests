@@ -69,6 +69,10 @@ pub fn Player.tap(self, cell: Cell) {
 pub fn Player.turns_taken(self) -> Int { @tab.count(css(".breath i.spent")) }
 pub fn Player.tool(self) -> Text { @reads(".tools [aria-pressed=true]").join("") }
 
+pub fn messages(tab: BrowserTab) -> List<Text> {
+  tab.texts(css(".toast")).map(text => text.replace(" ×", ""))
+}
+
 // Lets the picture catch up with the last move.
 pub fn settle() { wait(4s) }
 

@@ -1,16 +1,12 @@
 // Picking up a hunt where it was left. stage.tests reads one back from the canvas.
 import test_tabs { BrowserTab, css, open_tab, wait }
 import ./helpers {
-  Player, first_moves_in_sea_60, last_moves_in_sea_60, partway_through_sea_60, settle,
+  Player, first_moves_in_sea_60, last_moves_in_sea_60, messages, partway_through_sea_60, settle,
 }
 import ./rules/cell { Cell }
 import ./rules/position { Move }
 
 with test_tabs
-
-fn messages(tab: BrowserTab) -> List<Text> {
-  tab.texts(css(".toast")).map(text => text.replace(" ×", ""))
-}
 
 fn expect_hunt(tab: BrowserTab, heading: Str, turns: Int) {
   expect tab.texts(css("h2")) == [heading] and tab.count(css(".breath i.spent")) == turns

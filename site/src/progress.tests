@@ -1,6 +1,6 @@
 import test_tabs { css, open_blank_tab }
 import ./deal { LevelNumber }
-import ./helpers { Player, first_moves_in_sea_60, last_moves_in_sea_60 }
+import ./helpers { Player, first_moves_in_sea_60, last_moves_in_sea_60, messages }
 import ./rules/cell { Cell }
 import ./rules/helpers as rule_helpers { Damage, shuffled_entries }
 
@@ -93,7 +93,7 @@ test "a bad entry in the saved seas costs no other star or day" {
   tab.visit("/?sea=60&seed=0")
   player = Player.at(tab, :sea(60))
   tab.click("Hunts")
-  expect player.reads(".today .streak") == ["Streak: 2"] and player.reads(".toast").is_empty()
+  expect player.reads(".today .streak") == ["Streak: 2"] and messages(tab).is_empty()
   tab.press("escape")
 
   player.play(first_moves_in_sea_60 + last_moves_in_sea_60)
@@ -111,7 +111,7 @@ test "a bad entry in the levels' stars costs no other level's" {
   player = Player.at(tab, :level(1))
   others = ["First Bubbles, 3 stars", "The Narrows, 2 stars", "Black Sound, 0 stars"]
   tab.click("Hunts")
-  expect others.all(label => tab.is_visible(label)) and player.reads(".toast").is_empty()
+  expect others.all(label => tab.is_visible(label)) and messages(tab).is_empty()
   tab.press("escape")
 
   win_for_sure(player)

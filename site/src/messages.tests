@@ -1,0 +1,57 @@
+// A message goes with the hunt that it's about.
+import sim { Sim }
+import test_tabs { BrowserTab, css, wait }
+import ./ending { Copier }
+import ./helpers { Player, messages }
+import ./rules/cell { Cell }
+
+with test_tabs
+
+const challenge = "Challenge a friend to this school"
+
+type RefusingCopier { delay_ms: Int = 0 }
+
+RefusingCopier is Copier {
+  fn write(self, _text: Str) -> Copier.write {
+    Sim.delay(@delay_ms)
+    :refused
+  }
+}
+
+fn lost_in_the_drop_off() -> BrowserTab {
+  player = Player(3, 0, width: 700, height: 480)
+  player.play([:call, :call, :call])
+  player.tab
+}
+
+test "starting over closes the message that the hunt is as it was left" {
+  set_time_limit(120s)
+  player = Player(5, 0)
+  player.play([:blow(Cell(5, 2))])
+  player.tab.reload()
+  expect messages(player.tab) == ["Your hunt in The Narrows is as you left it."]
+  player.tab.click("Start over")
+  expect messages(player.tab).is_empty()
+}
+
+test "hunting again closes the message that the link is copied" {
+  set_time_limit(120s)
+  tab = lost_in_the_drop_off()
+  tab.click(challenge)
+  expect messages(tab) == ["The link is copied."]
+  tab.click("Hunt again")
+  expect messages(tab).is_empty()
+}
+
+test "a link that wasn't copied stays until it's closed, or a hunt starts"
+    with Copier = RefusingCopier {} {
+  set_time_limit(120s)
+  tab = lost_in_the_drop_off()
+  tab.click(challenge)
+  wait(30s)
+  expect messages(tab) is [message]
+    and message.starts_with("Send them this link: http")
+    and message.ends_with("/?level=3&seed=0")
+  tab.click(each("Dismiss", "Hunt again"))
+  expect messages(tab).is_empty()
+}
