@@ -25,6 +25,9 @@ claim never uses old_whale.advise except [game.ask_old_whale]
 // Only a move that the player has just made is sounded, and so none of a kept hunt's.
 claim never uses sound.play except [controls.attempt]
 
+// Nothing could take such a message back when its hunt is gone.
+claim never uses toasts.show
+
 with Copier = BrowserCopier {}
 
 var shows_chart = false

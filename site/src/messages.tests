@@ -1,5 +1,4 @@
 // A message goes with the hunt that it's about.
-import sim { Sim }
 import test_tabs { BrowserTab, css, wait }
 import ./ending { Copier }
 import ./helpers { Player, messages }
@@ -9,12 +8,12 @@ with test_tabs
 
 const challenge = "Challenge a friend to this school"
 
-type RefusingCopier { delay_ms: Int = 0 }
+// While it's stalled, the page goes on waiting for its answer.
+shared type RefusingCopier { is_stalled: Bool = false }
 
 RefusingCopier is Copier {
   fn write(self, _text: Str) -> Copier.write {
-    Sim.delay(@delay_ms)
-    :refused
+    if @is_stalled { :timed_out } else { :refused }
   }
 }
 
@@ -53,5 +52,34 @@ test "a link that wasn't copied stays until it's closed, or a hunt starts"
     and message.starts_with("Send them this link: http")
     and message.ends_with("/?level=3&seed=0")
   tab.click(each("Dismiss", "Hunt again"))
+  expect messages(tab).is_empty()
+}
+
+test "however a hunt is started, no message about the last is left, or comes later"
+    with Copier = RefusingCopier {} {
+  set_time_limit(300s)
+  clicks: List<Text> = each(
+    ["Hunt again"],
+    ["Next hunt"],
+    ["Hunts", "The Narrows, 0 stars"],
+    ["Hunts", css(".today")],
+    ["Hunts", "Any sea"],
+  )
+
+  // One message is passing, one is lasting, and a third is waiting for the clipboard.
+  player = Player(1, 1, width: 700, height: 480)
+  tab = player.tab
+  player.corner_in_the_north()
+  tab.reload()
+  player.play([:lunge(Cell(3, 0))])
+  tab.click(challenge)
+  Copier.is_stalled = true
+  tab.click(challenge)
+  expect messages(tab).size == 2
+
+  for target in clicks { tab.press_in(target, "enter") }
+  expect player.reads(".breath span")[1].starts_with("0 taken") and messages(tab).is_empty()
+  Copier.is_stalled = false
+  wait(2s)
   expect messages(tab).is_empty()
 }
