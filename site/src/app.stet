@@ -4,10 +4,11 @@ import widgets/toasts
 import ./bookmark { Bookmark }
 import ./chart { Chart }
 import ./controls
-import ./ending { BrowserCopier, Copier, Ending }
+import ./ending { Ending }
 import ./game
 import ./help { Help }
 import ./keyboard
+import ./messages { BrowserCopier, Copier }
 import ./panel { Panel }
 import ./rules/hunt { Hunt }
 import ./rules/old_whale
@@ -25,8 +26,9 @@ claim never uses old_whale.advise except [game.ask_old_whale]
 // Only a move that the player has just made is sounded, and so none of a kept hunt's.
 claim never uses sound.play except [controls.attempt]
 
-// Nothing could take such a message back when its hunt is gone.
+// Every message is one that a new hunt closes.
 claim never uses toasts.show
+claim never uses toasts.show_with_button except [messages.show_briefly, messages.show_until_closed]
 
 with Copier = BrowserCopier {}
 
@@ -35,7 +37,7 @@ var shows_help = false
 
 task welcome_back {
   if game.opened_with_kept_hunt {
-    toasts.show("Your hunt in {game.level.name} is as you left it.")
+    messages.show_briefly("Your hunt in {game.level.name} is as you left it.")
   }
 }
 

@@ -1,10 +1,10 @@
 // What's beside the sea once a hunt is over: how it ended, its stars and its replay.
 import browser
 import icons { Icon }
-import widgets/toasts
 import ./chart { Star, Streak }
 import ./controls
 import ./game
+import ./messages
 import ./progress
 import ./rules/hunt { Outcome }
 import ./today
@@ -27,7 +27,7 @@ pub view Ending(outcome: Outcome) {
     <Replay/>
     <Onward is_won={outcome == :caught}/>
     <footer>
-      <button class="ghost" on.click={await copy_link()}>
+      <button class="ghost" on.click={copy_link()}>
         <Icon name={icons.link}/>"Challenge a friend to this school"
       </button>
     </footer>
@@ -53,26 +53,8 @@ view Onward(is_won: Bool) {
   </div>
 }
 
-// The clipboard is behind a port, so that a test can have it refuse or be slow.
-pub port Copier {
-  write(text: Str) within forever -> copied | refused
-}
-
-pub data BrowserCopier {}
-
-pub BrowserCopier is Copier {
-  fn write(self, text: Str) -> Copier.write {
-    if await Clipboard.write(text) { :copied } else { :refused }
-  }
-}
-
 fn copy_link() {
-  link = window.location.origin + window.location.pathname + game.deal.query()
-  if await Copier.write(link) is :copied {
-    toasts.show("The link is copied.", kind: :success)
-  } else {
-    toasts.show("Send them this link: {link}", duration: 0s)
-  }
+  messages.offer_link(window.location.origin + window.location.pathname + game.deal.query())
 }
 
 view Replay() {

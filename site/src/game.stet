@@ -3,6 +3,7 @@ import router
 import ./bookmark { Bookmark }
 import ./deal { Deal, Ground, level_of }
 import ./kept
+import ./messages
 import ./picture/scene { Change }
 import ./progress
 import ./rules/cell { Cell }
@@ -74,6 +75,7 @@ pub fn start(ground: Ground) {
   if router.query("seed") is not none or router.query("sea") is not none { router.replace("/") }
 
   kept.replace(none)
+  messages.close_all()
   replay.stop()
   @begun_on = today.day()
   @deal = Deal.at_random(ground)

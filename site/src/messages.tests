@@ -1,6 +1,5 @@
 // A message goes with the hunt that it's about.
 import test_tabs { BrowserTab, css, wait }
-import ./ending { Copier }
 import ./helpers { Player, messages }
 import ./rules/cell { Cell }
 
