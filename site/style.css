@@ -117,8 +117,8 @@ canvas.aimed { cursor: pointer }
 /* During a hunt, a message goes at the sea's rim, clear of the buttons. */
 .game:not(:has(.ending)) .toasts { --toasts-inset: var(--sea-top, 0.5rem) auto auto 0.5rem }
 
-/* messages.stet says why a message has a blank button. */
-.toast button:empty { display: none }
+/* messages.stet says why a message has a blank button. The widget names its key beside it. */
+.toast button:empty, .toast kbd { display: none }
 
 /* The end of a hunt */
 

@@ -32,6 +32,14 @@ test "starting over closes the message that the hunt is as it was left" {
   expect messages(player.tab).is_empty()
 }
 
+test "a message shows only its words and its ×, even to someone who's using the keys" {
+  set_time_limit(120s)
+  tab = lost_in_the_drop_off()
+  tab.press_in(challenge, "enter")
+  expect tab.texts(css(".toast")) == ["The link is copied. ×"]
+  expect tab.texts(css(".toast button")) == ["×"]
+}
+
 test "hunting again closes the message that the link is copied" {
   set_time_limit(120s)
   tab = lost_in_the_drop_off()
