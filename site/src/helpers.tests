@@ -156,3 +156,9 @@ pub fn partway_through_sea_60() -> Player {
   player.play(first_moves_in_sea_60)
   player
 }
+
+// Plays the hunt in Sea 60 to its catch. It returns the stars, and the streak if that's shown.
+pub fn finish(player: Player, moves: [Move] = last_moves_in_sea_60) -> (Int, List<Text>) {
+  player.play(moves)
+  (player.tab.count(css(".feats .won")), player.reads(".ending .streak"))
+}

@@ -1,10 +1,10 @@
 // Picking up a hunt where it was left. stage.tests reads one back from the canvas.
 import test_tabs { BrowserTab, css, open_tab, wait }
 import ./helpers {
-  Player, first_moves_in_sea_60, last_moves_in_sea_60, messages, partway_through_sea_60, settle,
+  Player, finish, first_moves_in_sea_60, last_moves_in_sea_60, messages, partway_through_sea_60,
+  settle,
 }
 import ./rules/cell { Cell }
-import ./rules/position { Move }
 
 with test_tabs
 
@@ -198,12 +198,6 @@ test "with no room to keep a move, play goes on, and the hunt doesn't come back 
   player.tab.set_storage_full(false)
   player.play(last_moves_in_sea_60[2..3])
   expect_hunt(open_tab("/"), "Sea 60", 6)
-}
-
-// Plays the hunt in Sea 60 to its catch. It returns the stars, and the streak if that's shown.
-fn finish(player: Player, moves: [Move] = last_moves_in_sea_60) -> (Int, List<Text>) {
-  player.play(moves)
-  (player.tab.count(css(".feats .won")), player.reads(".ending .streak"))
 }
 
 test "a hint still costs the third star and the day after a reload, whenever it was asked for" {
