@@ -1,9 +1,11 @@
 // Several pages that have the same hunt. Each test begins on 1 March 2027, the day of Sea 60.
+import random
 import test_tabs { css, open_tab }
 import ./helpers {
   Player, finish, first_moves_in_sea_60, last_moves_in_sea_60, messages, partway_through_sea_60,
 }
 import ./rules/cell { Cell }
+import ./rules/position { Move }
 
 with test_tabs
 
@@ -89,4 +91,125 @@ test "two tabs that were dealt the same link have different hunts" {
   expect_page(first, "Sea 60", 1, none)
   first.play(first_moves_in_sea_60[1..2])
   expect_page(first, "Sea 60", 2, none)
+}
+
+// What follows is a model of a browser's pages in The Cove, which knows every hunt outright.
+
+// These win with either seed. The first three are allowed wherever the school is.
+const winning_moves: List<Move> = [:call, :swim(Cell(1, 1)), :call, :lunge(Cell(3, 0))]
+const winning_seeds = [1, 12]
+
+// A hunt that the page deals at random has no seed here.
+data ModelHunt { seed: Int?, moves: Int = 0, has_had_hint: Bool = false }
+data ModelPage { hunt: Int, moves: Int }
+data Model { hunts: List<ModelHunt> = [], pages: Map<Int, ModelPage> = Map(), kept: Int? = none }
+
+type Step = move | hint | show | start_over | open(seed: Int?)
+
+fn Model.deal(edit self, page: Int, seed: Int?) {
+  @pages[page] = ModelPage { hunt: @hunts.size, moves: 0 }
+  @hunts.push(ModelHunt { seed })
+}
+
+fn Model.pick_up(edit self, page: Int, hunt: Int) -> Text {
+  @pages[page] = ModelPage { hunt, moves: @hunts[hunt].moves }
+  "Your hunt in The Cove is as you left it."
+}
+
+// Whether the step can be taken, and the model could tell what would come of it.
+fn Model.allows(self, page: Int, step: Step) -> Bool {
+  ModelPage { hunt, moves } = @pages[page]
+  match step {
+    :move => moves < if @hunts[hunt].seed is none { 3 } else { 4 }
+    :hint | :start_over => moves < 4
+    :open(none) => @kept is not none
+    :open(_) | :show => true
+  }
+}
+
+// Returns the message that the step brings up, if any.
+fn Model.follow(edit self, page: Int, step: Step) -> Text? {
+  ModelPage { hunt, moves } = copy @pages[page]
+  if step is :move | :hint | :show and moves < @hunts[hunt].moves {
+    if @kept == hunt { return @pick_up(page, hunt) }
+    @deal(page, none)
+    return went_on
+  }
+
+  match step {
+    :move => {
+      @hunts[hunt].moves += 1
+      @pages[page].moves += 1
+      @kept = if moves + 1 < winning_moves.size { hunt } else { none }
+    }
+    :hint => @hunts[hunt].has_had_hint = true
+    :show => {}
+    :start_over => {
+      @kept = none
+      @deal(page, none)
+    }
+    :open(seed) => {
+      if @kept is some(kept) and (seed is none or seed == @hunts[kept].seed) {
+        return @pick_up(page, kept)
+      }
+
+      @deal(page, seed)
+    }
+  }
+
+  none
+}
+
+// The turns that a page has taken, and the stars that its ending shows.
+fn Model.figures(self, page: Int) -> (Int, Int) {
+  ModelPage { hunt, moves } = @pages[page]
+  if moves < winning_moves.size { return (moves, 0) }
+  (0, if @hunts[hunt].has_had_hint { 2 } else { 3 })
+}
+
+fn take_step(player: Player, step: Step, moves_made: Int) {
+  match step {
+    :move => player.play([winning_moves[moves_made]])
+    :hint => player.tab.press("h")
+    :show => {
+      player.tab.hide()
+      player.tab.show()
+    }
+    :start_over => player.tab.click("Start over")
+    :open(none) => player.tab.visit("/")
+    :open(some(seed)) => player.tab.visit("/?level=1&seed={seed}")
+  }
+}
+
+fn random_step(edit rng: random.Rng) -> Step {
+  match rng.below(16) {
+    0..=6 => :move
+    7..=8 => :hint
+    9..=10 => :show
+    11 => :start_over
+    12..=13 => :open(none)
+    else => :open(winning_seeds[rng.below(2)])
+  }
+}
+
+test "whatever is done in three pages, none undoes another's move or hint, or its ending" (
+  seed: Int,
+) {
+  set_time_limit(300s)
+  var rng = random.new(seed), model = Model {}
+  players = List.filled_by(3, _ => Player(1, 1, width: 700, height: 480))
+  for page in 0..3 { model.deal(page, 1) }
+
+  // They begin by sharing a hunt.
+  var steps: List<(Int, Step)> = [(0, :move), (1, :open(none)), (2, :open(none))]
+  for _ in 0..30 { steps.push((rng.below(3), random_step(edit rng))) }
+
+  for (page, step) in steps {
+    if not model.allows(page, step) { continue }
+    take_step(players[page], step, model.pages[page].moves)
+    if model.follow(page, step) is some(message) { expect messages(players[page].tab) == [message] }
+    for index, player in players {
+      expect (player.turns_taken(), player.tab.count(css(".feats .won"))) == model.figures(index)
+    }
+  }
 }
