@@ -7,14 +7,28 @@ import ./rules/position { Move }
 
 // The school and the cloud aren't here. They follow from the deal and the moves, so no damage to a
 // bookmark can lead to a hunt that the rules couldn't.
-pub data Bookmark { deal: Deal, moves: List<Move>, begun_on: Day, has_had_hint: Bool }
+pub data Bookmark {
+  id: Text = "",
+  deal: Deal,
+  moves: List<Move>,
+  begun_on: Day,
+  has_had_hint: Bool,
+}
+
 Bookmark is Json { is_saved = true }
 
 // A hunt has a bookmark from its first move until it ends.
-pub fn Bookmark.of(deal: Deal, hunt: Hunt, begun_on: Day, has_had_hint: Bool) -> Bookmark? {
+pub fn Bookmark.of(
+  id: Str,
+  deal: Deal,
+  hunt: Hunt,
+  begun_on: Day,
+  has_had_hint: Bool,
+) -> Bookmark? {
   claim (result is none) == (hunt.outcome is not none or hunt.moves().is_empty())
   claim if result is some(it) {
-    it.deal == deal
+    it.id == id
+      and it.deal == deal
       and it.moves == hunt.moves()
       and it.begun_on == begun_on
       and it.has_had_hint == has_had_hint
@@ -22,7 +36,7 @@ pub fn Bookmark.of(deal: Deal, hunt: Hunt, begun_on: Day, has_had_hint: Bool) ->
 
   moves = hunt.moves()
   if moves.is_empty() or hunt.outcome is not none { return none }
-  Bookmark { deal, moves, begun_on, has_had_hint }
+  Bookmark { id, deal, moves, begun_on, has_had_hint }
 }
 
 // The hunt as it was left. It's none if the moves don't lead to one that's under way.

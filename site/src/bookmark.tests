@@ -7,26 +7,28 @@ fn in_drop_off(moves: [Move]) -> Bookmark {
 }
 
 test "after each move but the last, a hunt comes back from its text just as it was" (
+  id: Text,
   deal: Deal,
   begun_on: Day,
   has_had_hint: Bool,
   seed: Int,
 ) {
   var rng = random.new(seed), hunt = deal.begin(), moves = List<Move>()
-  expect Bookmark.of(deal, hunt, begun_on, has_had_hint) is none
+  expect Bookmark.of(id, deal, hunt, begun_on, has_had_hint) is none
   loop {
     move = random_move(edit rng, hunt.position.whale)
     hunt.play(move) catch _ { continue }
     moves.push(move)
     if hunt.outcome is not none { break }
 
-    text = json.encode(Bookmark.of(deal, hunt, begun_on, has_had_hint) else panic("no bookmark"))
+    text =
+      json.encode(Bookmark.of(id, deal, hunt, begun_on, has_had_hint) else panic("no bookmark"))
     read_back = json.decode<Bookmark>(text)
-    expect read_back == Bookmark { deal, moves, begun_on, has_had_hint }
+    expect read_back == Bookmark { id, deal, moves, begun_on, has_had_hint }
     expect read_back.resume() == hunt
   }
 
-  expect Bookmark.of(deal, hunt, begun_on, has_had_hint) is none
+  expect Bookmark.of(id, deal, hunt, begun_on, has_had_hint) is none
 }
 
 test "a bookmark is no good with no move, with a refused one, or past the hunt's end" {

@@ -1,4 +1,5 @@
 // The hunt that's being played, and its replay.
+import page
 import router
 import ./bookmark { Bookmark }
 import ./deal { Deal, Ground, level_of }
@@ -6,6 +7,7 @@ import ./kept
 import ./messages
 import ./picture/scene { Change }
 import ./progress
+import ./recent { Mark }
 import ./rules/cell { Cell }
 import ./rules/hunt { Hunt }
 import ./rules/logbook { Entry }
@@ -20,6 +22,7 @@ data Resumed { bookmark: Bookmark, hunt: Hunt }
 var resumed = resume_kept_hunt()
 pub live opened_with_kept_hunt = @resumed is not none
 
+var id = @resumed?.bookmark.id else page.uuid()
 var begun_on = @resumed?.bookmark.begun_on else today.day()
 pub var deal = @resumed?.bookmark.deal else first_deal()
 pub var hunt = @resumed?.hunt else @deal.begin()
@@ -36,7 +39,7 @@ pub var shown_step = @hunt.moves().size
 pub live level = level_of(@deal.ground)
 pub live stars_won = stars_for(@hunt, @level.par, @has_had_hint)
 pub live last_step = (@hunt.story()?.size else 1) - 1
-live bookmark = Bookmark.of(@deal, @hunt, @begun_on, @has_had_hint)
+live bookmark = Bookmark.of(@id, @deal, @hunt, @begun_on, @has_had_hint)
 
 // What the logbook is told of this hunt. A level has no place there.
 pub live entry: Entry? = match @deal.ground {
@@ -77,6 +80,7 @@ pub fn start(ground: Ground) {
   kept.replace(none)
   messages.close_all()
   replay.stop()
+  @id = page.uuid()
   @begun_on = today.day()
   @deal = Deal.at_random(ground)
   @hunt = @deal.begin()
@@ -89,17 +93,28 @@ pub fn play(move: Move) {
   before = copy @hunt.position
   @hunt.play(move)
   show(@shown_step + 1, Change { before, move, after: @hunt.position })
+
+  // A hint in any of the hunt's pages counts here.
+  if kept.recent_hunts().has_hint_in(@id) { @has_had_hint = true }
   kept.replace(@bookmark)
+  mark = Mark { id: @id, moves_made: @hunt.moves().size, has_had_hint: @has_had_hint }
+  kept.change_recent_hunts(hunts => hunts.add_move(mark))
   if @entry is some(entry) { progress.log(entry) } else { progress.record(@level, @stars_won) }
 }
 
 pub fn ask_old_whale() -> Advice? {
   advice = try old_whale.advise(@hunt.position)
+  @has_had_hint = true
+
+  // Until the first move, nothing is kept and no other page can have the hunt.
+  if @bookmark is none { return advice }
 
   // A reload mustn't wipe the hint out. But it's no move, so it can't displace another tab's hunt.
-  is_kept = @bookmark is not none and kept.read() == @bookmark
-  @has_had_hint = true
-  if is_kept { kept.replace(@bookmark) }
+  if kept.read() is some(found) and found.id == @id {
+    kept.replace(Bookmark { ..found, has_had_hint: true })
+  }
+
+  kept.change_recent_hunts(hunts => hunts.add_hint(@id))
   advice
 }
 

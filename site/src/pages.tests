@@ -43,6 +43,18 @@ test "a hint in one tab counts in the other" {
   expect finish(each(first, second), moves: last_moves_in_sea_60[1..]) == (2, [])
 }
 
+test "a hint counts in the other tab even when their hunt isn't the kept one" {
+  set_time_limit(300s)
+  first = partway_through_sea_60()
+  second = pick_up_sea_60()
+  elsewhere = Player(1, 4)
+  elsewhere.play([:call])
+  first.tab.click("Hint")
+  elsewhere.tab.reload()
+  expect elsewhere.turns_taken() == 1
+  expect finish(second) == (2, [])
+}
+
 test "a tab that's behind catches up when it's shown, or else in place of a hint" {
   set_time_limit(300s)
   is_hidden = each(false, true)
