@@ -16,12 +16,16 @@ import ./sound
 import ./stage { Stage }
 
 // Every move is a real one, so the page can't find the school by trying moves on a copy of the
-// hunt. The only others are the kept hunt's, which are played again as the page opens.
+// hunt. The only others are the kept hunt's, which are played again as it's picked up.
 claim never uses Hunt.play except [game.play, Bookmark.resume]
 claim never uses Bookmark.resume except [game.resume_kept_hunt]
 
 // Every hint goes through the one function that counts it against the third star.
 claim never uses old_whale.advise except [game.ask_old_whale]
+
+// Every move and hint goes through a function that first finds that the page isn't behind.
+claim never uses game.play except [controls.attempt]
+claim never uses game.ask_old_whale except [controls.ask_for_hint]
 
 // Only a move that the player has just made is sounded, and so none of a kept hunt's.
 claim never uses sound.play except [controls.attempt]
@@ -34,12 +38,6 @@ with Copier = BrowserCopier {}
 
 var shows_chart = false
 var shows_help = false
-
-task welcome_back {
-  if game.opened_with_kept_hunt {
-    messages.show_briefly("Your hunt in {game.level.name} is as you left it.")
-  }
-}
 
 view Page() {
   <main class="dark game" on.keydown={keyboard.press(event)}>

@@ -1,4 +1,5 @@
 // What the player is about to do: the tool in hand, and the cell that it's aimed at.
+import browser
 import ./deal { Ground }
 import ./game
 import ./rules/cell { Cell }
@@ -61,6 +62,7 @@ pub fn tap(cell: Cell) {
 }
 
 pub fn attempt(move: Move) {
+  if catch_up() { return }
   game.play(move) catch reason {
     @notice = :refused(reason)
     return
@@ -77,6 +79,7 @@ pub fn attempt(move: Move) {
 
 // A hint puts the right tool in the player's hand, and leaves the move to them.
 pub fn ask_for_hint() {
+  if catch_up() { return }
   advice = game.ask_old_whale()
   @notice = if advice is some(given) { :hint(given) } else { :no_hint }
   @cursor = none
@@ -89,6 +92,23 @@ pub fn ask_for_hint() {
 
 pub fn start(ground: Ground) {
   game.start(ground)
+  reset()
+}
+
+// Returns whether the page was behind.
+fn catch_up() -> Bool {
+  was_behind = game.catch_up()
+  if was_behind { reset() }
+  was_behind
+}
+
+// The focus doesn't count, or a click in a window beside another would catch up and then move.
+task catch_up_when_shown {
+  document.on_visibilitychange(_ => if Window.is_visible() { _ = catch_up() })
+  window.on_pageshow(_ => _ = catch_up())
+}
+
+fn reset() {
   choose(:swim)
   @cursor = none
 }

@@ -19,8 +19,7 @@ import ./today
 data Resumed { bookmark: Bookmark, hunt: Hunt }
 
 // The kept hunt, if the page opened with that.
-var resumed = resume_kept_hunt()
-pub live opened_with_kept_hunt = @resumed is not none
+var resumed = resume_kept_hunt(suits_address)
 
 var id = @resumed?.bookmark.id else page.uuid()
 var begun_on = @resumed?.bookmark.begun_on else today.day()
@@ -59,13 +58,22 @@ tested claim match @hunt.story() {
     @change.after == story[@shown_step].position and @change.move == story[@shown_step].move
 }
 
-fn resume_kept_hunt() -> Resumed? {
-  found = try kept.read()
-  if not found.deal.suits_query(router.query("level"), router.query("sea"), router.query("seed")) {
-    return none
-  }
+task greet {
+  if @resumed is not none { welcome_back() }
+}
 
+fn welcome_back() {
+  messages.show_briefly("Your hunt in {@level.name} is as you left it.")
+}
+
+fn resume_kept_hunt(is_wanted: fn(Bookmark) -> Bool) -> Resumed? {
+  found = try kept.read()
+  if not is_wanted(found) { return none }
   Resumed { bookmark: found, hunt: try found.resume() }
+}
+
+fn suits_address(found: Bookmark) -> Bool {
+  found.deal.suits_query(router.query("level"), router.query("sea"), router.query("seed"))
 }
 
 fn first_deal() -> Deal {
@@ -74,18 +82,44 @@ fn first_deal() -> Deal {
 }
 
 pub fn start(ground: Ground) {
+  kept.replace(none)
+  deal_afresh(ground)
+}
+
+fn deal_afresh(ground: Ground) {
   // A link's hunt is left behind, so a reload shouldn't go back to it.
   if router.query("seed") is not none or router.query("sea") is not none { router.replace("/") }
 
-  kept.replace(none)
-  messages.close_all()
-  replay.stop()
   @id = page.uuid()
   @begun_on = today.day()
   @deal = Deal.at_random(ground)
-  @hunt = @deal.begin()
   @has_had_hint = false
-  show(0, Change.at_rest(@hunt.position))
+  take_up(@deal.begin())
+}
+
+fn take_up(take next: Hunt) {
+  messages.close_all()
+  replay.stop()
+  @hunt = next
+  show(@hunt.moves().size, Change.at_rest(@hunt.position))
+}
+
+// Returns false, and changes nothing, unless another page has moved in this hunt.
+pub fn catch_up() -> Bool {
+  if not kept.recent_hunts().is_ahead_of(@id, @hunt.moves().size) { return false }
+
+  if resume_kept_hunt(found => found.id == @id) is some(latest) {
+    @begun_on = latest.bookmark.begun_on
+    @deal = latest.bookmark.deal
+    @has_had_hint = latest.bookmark.has_had_hint
+    take_up(latest.hunt)
+    welcome_back()
+  } else {
+    deal_afresh(@deal.ground)
+    messages.show_briefly("That hunt went on elsewhere, so here's a new one.")
+  }
+
+  true
 }
 
 // Fails with a Refusal if the move isn't allowed.

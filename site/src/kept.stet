@@ -12,7 +12,9 @@ pub fn read() -> Bookmark? {
 
   // It was kept before hunts had ids. Every page that picks it up has to give it the same one.
   if found.id.is_empty() { found.id = "{found.deal.query()}&day={found.begun_on}" }
-  found
+
+  // A page could never catch up with a bookmark that's itself behind.
+  if recent_hunts().is_ahead_of(found.id, found.moves.size) { none } else { found }
 }
 
 // If there's no room, the older one has to go all the same, or it would come back a move short.

@@ -218,11 +218,9 @@ test "a hint in another tab neither displaces the kept hunt nor counts against i
   behind = Player.at(open_tab("/"), :sea(60))
   unmoved = Player(1, 4)
   first.play(last_moves_in_sea_60[..1])
-  for other in [behind, unmoved] {
-    other.tab.press("h")
-    expect other.news().starts_with("The old whale would")
-    other.tab.close()
-  }
+  for other in [behind, unmoved] { other.tab.press("h") }
+  expect behind.news() == first.news() and unmoved.news().starts_with("The old whale would")
+  for other in [behind, unmoved] { other.tab.close() }
 
   first.tab.reload()
   expect finish(first, moves: last_moves_in_sea_60[1..]) == (3, ["Streak: 1"])
@@ -235,7 +233,8 @@ test "a hint doesn't keep again a hunt that another tab has ended" {
   second = Player.at(open_tab("/"), :level(3))
   first.play([:call])
   second.tab.press("h")
-  expect second.news().starts_with("The old whale would") and second.tab.stored(:local, key) is none
+  expect messages(second.tab) == ["That hunt went on elsewhere, so here's a new one."]
+  expect second.news().starts_with("The school hides") and second.tab.stored(:local, key) is none
 }
 
 test "with no room to keep a hint, the hunt doesn't come back without it" {

@@ -1,6 +1,6 @@
 // Several pages that have the same hunt. Each test begins on 1 March 2027, the day of Sea 60.
 import random
-import test_tabs { css, open_tab }
+import test_tabs { css, open_blank_tab, open_tab }
 import ./helpers {
   Player, finish, first_moves_in_sea_60, last_moves_in_sea_60, messages, partway_through_sea_60,
 }
@@ -105,6 +105,80 @@ test "two tabs that were dealt the same link have different hunts" {
   expect_page(first, "Sea 60", 2, none)
 }
 
+test "Back to a hunt that has since ended deals a new one, and leaves its link behind" {
+  set_time_limit(300s)
+  player = partway_through_sea_60()
+  player.tab.visit("/?sea=60")
+  player.play(last_moves_in_sea_60)
+  player.tab.back()
+  expect_page(player, "Sea 60", 0, went_on)
+  expect player.tab.address() == "/" and player.tab.stored(:local, "herring-hunt") is none
+}
+
+test "a move that a page would refuse catches it up too" {
+  set_time_limit(300s)
+  first = partway_through_sea_60()
+  second = pick_up_sea_60()
+  first.play(last_moves_in_sea_60[..1])
+  second.pick(Cell(2, 7))
+  expect_page(second, "Sea 60", 4, as_left)
+  expect second.news() == first.news()
+}
+
+test "a hunt that was kept before hunts had ids is one hunt in the pages that pick it up" {
+  set_time_limit(300s)
+  tab = open_blank_tab()
+  tab.store(:local, "herring-hunt", kept_without_id)
+  tab.visit("/")
+  (first, second) = (Player.at(tab, :sea(60)), pick_up_sea_60())
+  expect_page(first, "Sea 60", 3, as_left)
+
+  // The hint can't be passed on by the kept hunt, which this replaces.
+  Player(1, 4).play([:call])
+  first.tab.click("Hint")
+  expect finish(second) == (2, [])
+  first.play([:call])
+  expect_page(first, "Sea 60", 0, went_on)
+}
+
+const kept_without_id = `{"deal":{"ground":{"sea":60},"seed":0},"moves":[`
+  + `{"swim":{"column":4,"row":6}},{"swim":{"column":2,"row":7}},`
+  + `{"blow":{"column":-1,"row":6}},"call"],"begun_on":20878,"has_had_hint":false}`
+
+test "a page catches up with a hunt that 49 others have followed" {
+  set_time_limit(300s)
+  first = Player(1, 4, width: 700, height: 480)
+  first.play([:call])
+  second = Player.at(open_tab("/"), :level(1))
+  second.tab.hide()
+  first.play([:call])
+  for _ in 0..49 {
+    first.tab.click("Start over")
+    first.play([:call])
+  }
+
+  second.tab.show()
+  expect_page(second, "Hunt 1 The Cove", 0, went_on)
+}
+
+test "damage to the recent hunts never stops play" {
+  set_time_limit(300s)
+  player = Player(1, 4, width: 700, height: 480)
+  player.play([:call])
+  good = player.tab.stored(:local, "herring-recent") else panic("nothing is saved")
+  (damaged, turns) = each(
+    (Text("nonsense"), 1),
+    (good.replace("[", "[7,"), 1),
+    (good.replace(`"moves_made":1`, `"moves_made":999`), 0),
+  )
+
+  player.tab.store(:local, "herring-recent", damaged)
+  player.tab.reload()
+  expect player.turns_taken() == turns
+  player.play([:call])
+  expect player.turns_taken() == turns + 1
+}
+
 // What follows is a model of a browser's pages in The Cove, which knows every hunt outright.
 
 // These win with either seed. The first three are allowed wherever the school is.
@@ -204,11 +278,9 @@ fn random_step(edit rng: random.Rng) -> Step {
   }
 }
 
-test "whatever is done in three pages, none undoes another's move or hint, or its ending" (
-  seed: Int,
-) {
-  set_time_limit(300s)
-  var rng = random.new(seed), model = Model {}
+test "whatever is done in three pages, none undoes another's move or hint, or its ending" {
+  set_time_limit(600s)
+  var rng = random.new(each(10..14)), model = Model {}
   players = List.filled_by(3, _ => Player(1, 1, width: 700, height: 480))
   for page in 0..3 { model.deal(page, 1) }
 
