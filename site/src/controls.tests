@@ -38,6 +38,28 @@ test "a move that's refused says why, and costs nothing" {
   expect player.turns_taken() == 0
 }
 
+test "each of the other refusals has its own sentence too" {
+  set_time_limit(120s)
+  player = Player(3, 7)
+  tries: List<(Move, Text)> = [
+    (:swim(Cell(-1, 2)), "You're already there."),
+    (:swim(Cell(-1, 1)), "That isn't open water."),
+    (:swim(Cell(6, 2)), "That's the deep. You can't hunt there."),
+    (:blow(Cell(4, 2)), "Your bubbles carry only 4 steps."),
+    (:blow(Cell(3, 2)), "A curtain rises, and will stand for 3 turns. They're in one of 14 cells."),
+    (:blow(Cell(3, 2)), "You've just blown that curtain."),
+    (:lunge(Cell(0, 2)), "They can't be there. Lunge at a glowing cell."),
+  ]
+
+  for (move, reply) in tries {
+    player.play([move])
+    expect player.news() == reply
+  }
+
+  expect player.reads(".breath span")[1] == "0 taken, par 11"
+  expect player.reads(".tools button")[1] == "Curtain ×2"
+}
+
 fn shows_curtain(player: Player) -> Bool {
   settle()
   player.color_between(Cell(3, 2), Cell(4, 1)).r > 130

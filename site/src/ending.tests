@@ -30,6 +30,7 @@ test "until it's over, two hunts that have sounded alike look alike" {
 test "the same moves miss a school that began somewhere else" {
   player = Player(1, 1)
   player.chase_east()
+  expect player.reads("h2") == ["The Cove A mouthful of water"]
   expect player.reads("hgroup p") == ["You gambled on one cell of 3, and they were in another."]
 }
 
@@ -39,6 +40,7 @@ test "a hunt ends when the school dives, and the sea then takes no more moves" {
   player.tab.click("Call")
   player.pick(Cell(0, 2))
   expect player.reads("h2") == ["The Drop-off Lost to the deep"]
+  expect player.reads("hgroup p") == ["Your last call drove them over the edge."]
   expect player.reads(".replay p") == ["Turn 2: you call. The cloud has 5 cells."]
 }
 

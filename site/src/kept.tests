@@ -1,10 +1,11 @@
 // Picking up a hunt where it was left. stage.tests reads one back from the canvas.
-import test_tabs { BrowserTab, css, open_tab, wait }
+import test_tabs { BrowserTab, css, open_blank_tab, open_tab, wait }
 import ./helpers {
   Player, finish, first_moves_in_sea_60, last_moves_in_sea_60, messages, partway_through_sea_60,
   settle,
 }
 import ./rules/cell { Cell }
+import ./rules/position { Move }
 
 with test_tabs
 
@@ -212,6 +213,17 @@ test "a hint still costs the third star and the day after a reload, whenever it 
   expect finish(player) == (2, [])
 }
 
+test "when the old whale sees no way, that isn't kept as a hint" {
+  set_time_limit(120s)
+  player = Player(1, 0)
+  player.play(List.filled(13, Move.call))
+  player.tab.click("Hint")
+  expect player.news() == "The old whale sees no way from here. Play on, or start over."
+  for name in ["herring-hunt", "herring-recent"] {
+    expect player.tab.stored(:local, name) is some(text) and text.contains(`"has_had_hint":false`)
+  }
+}
+
 test "a hint in another tab neither displaces the kept hunt nor counts against it" {
   set_time_limit(300s)
   first = partway_through_sea_60()
@@ -256,4 +268,31 @@ test "the message covers no button" {
   message = player.tab.bounding_box(css(".toast"))
   buttons = player.tab.bounding_boxes(css("header button, .panel button"))
   expect not buttons.any(button => button.overlaps(message))
+}
+
+// Players' browsers hold texts like these. If this fails, mend the code and not the texts.
+test "all five saved texts still open, and the seas' is written back in the same form" {
+  set_time_limit(180s)
+  tab = open_blank_tab()
+  tab.store(:local, "herring-progress", `{"best_by_name":{"The Cove":1,"The Narrows":2}}`)
+  tab.store(:local, "herring-seas", `{"best_by_sea":[[59,3]],"won_days":[20877]}`)
+  tab.store(:local, "herring-sound", "false")
+  hunt = `{"id":"a","deal":{"ground":{"sea":60},"seed":0},"moves":[{"swim":{"column":4,"row":6}},`
+    + `{"swim":{"column":2,"row":7}},{"blow":{"column":-1,"row":6}},"call"],"begun_on":20878,`
+    + `"has_had_hint":false}`
+  tab.store(:local, "herring-hunt", hunt)
+  tab.store(:local, "herring-recent", `{"marks":[{"id":"a","moves_made":4,"has_had_hint":true}]}`)
+
+  tab.visit("/")
+  player = Player.at(tab, :sea(60))
+  expect_back_in_sea_60(player)
+  expect player.reads("h2") == ["Sea 60"] and tab.is_visible("Unmute")
+  tab.click("Hunts")
+  expect tab.is_visible("The Cove, 1 star") and tab.is_visible("The Narrows, 2 stars")
+  expect player.reads(".today .streak") == ["Streak: 1"]
+  tab.press("escape")
+
+  expect finish(player) == (2, [])
+  expect tab.stored(:local, "herring-hunt") is none
+  expect tab.stored(:local, "herring-seas") == `{"best_by_sea":[[59,3],[60,2]],"won_days":[20877]}`
 }

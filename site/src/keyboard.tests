@@ -1,6 +1,9 @@
+import json
 import test_tabs { css }
+import ./bookmark { Bookmark }
 import ./helpers { Player }
 import ./rules/cell { Cell }
+import ./rules/position { Move }
 
 with test_tabs
 
@@ -13,6 +16,21 @@ test "a whole hunt can be played by keys, and its replay stepped through" {
   expect player.reads("hgroup p") == ["You knew just where they were, and caught them in 4 turns."]
   player.tab.press_in("Move", "left")
   expect player.reads(".replay p") == ["Turn 3: you call. The cloud has 1 cell."]
+}
+
+// The moves that these keys make, which the kept hunt tells.
+fn moves_by(player: Player, keys: [Str]) -> List<Move> {
+  for key in keys { player.tab.press(key) }
+  json.decode<Bookmark>(player.tab.stored(:local, "herring-hunt") else panic("no move")).moves
+}
+
+test "Down zigzags south" {
+  expect moves_by(Player(1, 1), ["down", "down", "enter"]) == [:swim(Cell(-1, 4))]
+}
+
+test "the aim stops at rock" {
+  keys = ["b", "right", "right", "right", "right", "enter"]
+  expect moves_by(Player(4, 0), keys) == [:blow(Cell(0, 3))]
 }
 
 test "holding the key down makes only one call" {

@@ -1,6 +1,6 @@
 // Several pages that have the same hunt. Each test begins on 1 March 2027, the day of Sea 60.
 import random
-import test_tabs { css, open_blank_tab, open_tab }
+import test_tabs { css, open_blank_tab, open_tab, wait }
 import ./helpers {
   Player, finish, first_moves_in_sea_60, last_moves_in_sea_60, messages, partway_through_sea_60,
 }
@@ -123,6 +123,35 @@ test "a move that a page would refuse catches it up too" {
   second.pick(Cell(2, 7))
   expect_page(second, "Sea 60", 4, as_left)
   expect second.news() == first.news()
+}
+
+test "a finger's first tap is only a preview, and its second catches the page up" {
+  set_time_limit(300s)
+  first = partway_through_sea_60()
+  second = pick_up_sea_60()
+  second.tab.click("Dismiss")
+  first.play(last_moves_in_sea_60[..3])
+  second.tap(Cell(2, 5))
+  expect second.news() == "This is only a preview. Tap the same cell again to do it."
+  expect_page(second, "Sea 60", 3, none)
+  second.tap(Cell(2, 5))
+  expect_page(second, "Sea 60", 6, as_left)
+}
+
+test "a tab that catches up a day later still wins the day that its hunt was begun on" {
+  set_time_limit(300s)
+  first = partway_through_sea_60()
+  second = pick_up_sea_60()
+  first.play(last_moves_in_sea_60[..3])
+  first.tab.close()
+  second.tab.hide()
+  wait(24h)
+  second.tab.show()
+  expect_page(second, "Sea 60", 6, as_left)
+  expect finish(second, moves: last_moves_in_sea_60[3..]) == (3, ["Streak: 1"])
+
+  // 1 March is day 20878.
+  expect second.tab.stored(:local, "herring-seas") == `{"best_by_sea":[[60,3]],"won_days":[20878]}`
 }
 
 test "a hunt that was kept before hunts had ids is one hunt in the pages that pick it up" {

@@ -1,4 +1,4 @@
-// The warning under the Call button.
+// The echo counts, the warning under the Call button, and the line under the tools.
 import random
 import test_tabs { css }
 import ./deal { Deal }
@@ -9,6 +9,31 @@ import ./rules/hunt { Hunt }
 import ./rules/position { Move }
 
 with test_tabs
+
+test "each echo's count is labeled with its range" {
+  expect Player(1, 1).reads(".forecast small") == ["0–2 steps", "3–4 steps", "5+ steps"]
+}
+
+fn instructions_for(player: Player, tool: Str) -> Text {
+  player.tab.click(tool)
+  player.reads(".tools p").join("")
+}
+
+test "the line under the tools says how to use each, or why it can't be used" {
+  set_time_limit(120s)
+  player = Player(1, 1)
+  expect instructions_for(player, "Swim")
+    == "Pick a cell up to two steps away. It takes a turn, but doesn't startle them."
+  expect instructions_for(player, "Curtain ×0") == "Your bubbles are spent."
+  expect instructions_for(player, "Lunge")
+    == "There's nothing to lunge at yet. You need a ringed, cornered cell within two steps."
+
+  player.play([:call, :swim(Cell(1, 1)), :call])
+  expect player.reads(".tools p")
+    == ["Pick a ringed cell within two steps. You get only one lunge."]
+  expect instructions_for(Player(3, 7), "Curtain ×3")
+    == "Pick a cell to wall off its far side for 3 turns. Blowing a curtain takes no turn."
+}
 
 fn warning(player: Player) -> Text { player.reads(".peril").join("") }
 fn is_call_red(player: Player) -> Bool { player.tab.count(css(".risky .call")) == 1 }
