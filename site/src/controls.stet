@@ -2,6 +2,7 @@
 import browser
 import ./deal { Ground }
 import ./game
+import ./replay
 import ./rules/cell { Cell }
 import ./rules/old_whale { Advice }
 import ./rules/position { Move, Refusal }
@@ -68,6 +69,7 @@ pub fn attempt(move: Move) {
     return
   }
 
+  replay.show_move(move)
   sound.play(move, game.hunt)
 
   // After a curtain the tool stays as it is, or the pointer would at once preview a swim, and hide
@@ -108,7 +110,9 @@ task catch_up_when_shown {
   window.on_pageshow(_ => _ = catch_up())
 }
 
+// The page has taken up another hunt.
 fn reset() {
+  replay.show_at_rest()
   choose(:swim)
   @cursor = none
 }

@@ -1,11 +1,12 @@
 // What's beside the sea once a hunt is over: how it ended, its stars and its replay.
-import browser
 import icons { Icon }
+import ./address
 import ./chart { Star, Streak }
 import ./controls
 import ./game
 import ./messages
 import ./progress
+import ./replay
 import ./rules/hunt { Outcome }
 import ./today
 import ./words
@@ -27,7 +28,7 @@ pub view Ending(outcome: Outcome) {
     <Replay/>
     <Onward is_won={outcome == :caught}/>
     <footer>
-      <button class="ghost" on.click={copy_link()}>
+      <button class="ghost" on.click={messages.offer_link(address.link_to(game.deal))}>
         <Icon name={icons.link}/>"Challenge a friend to this school"
       </button>
     </footer>
@@ -53,24 +54,20 @@ view Onward(is_won: Bool) {
   </div>
 }
 
-fn copy_link() {
-  messages.offer_link(window.location.origin + window.location.pathname + game.deal.query())
-}
-
 view Replay() {
   <div class="replay">
     <h3>"The gold line is their real trail"</h3>
-    <button class="icon" aria-label="Replay the hunt" on.click={game.replay()}>
+    <button class="icon" aria-label="Replay the hunt" on.click={replay.run()}>
       <Icon name={icons.play}/>
     </button>
     <input
       type="range"
       aria-label="Move"
       min="0"
-      max={game.last_step}
-      value={game.shown_step}
-      on.input={game.scrub_to(value)}
+      max={replay.last_step}
+      value={replay.shown_step}
+      on.input={replay.scrub_to(value)}
     />
-    <p>{words.caption(game.change.move, game.change.after)}</p>
+    <p>{words.caption(replay.change.move, replay.change.after)}</p>
   </div>
 }

@@ -1,14 +1,12 @@
-// The hunt that's being played, and its replay.
+// The hunt that's being played.
 import page
-import router
+import ./address
 import ./bookmark { Bookmark }
 import ./deal { Deal, Ground, level_of }
 import ./kept
 import ./messages
-import ./picture/scene { Change }
 import ./progress
 import ./recent { Mark }
-import ./rules/cell { Cell }
 import ./rules/hunt { Hunt }
 import ./rules/logbook { Entry }
 import ./rules/old_whale { Advice }
@@ -19,7 +17,7 @@ import ./today
 data Resumed { bookmark: Bookmark, hunt: Hunt }
 
 // The kept hunt, if the page opened with that.
-var resumed = resume_kept_hunt(suits_address)
+var resumed = resume_kept_hunt(found => address.suits(found.deal))
 
 var id = @resumed?.bookmark.id else page.uuid()
 var begun_on = @resumed?.bookmark.begun_on else today.day()
@@ -27,35 +25,14 @@ pub var deal = @resumed?.bookmark.deal else first_deal()
 pub var hunt = @resumed?.hunt else @deal.begin()
 pub var has_had_hint = @resumed?.bookmark.has_had_hint else false
 
-// The change that the picture shows. `changes` counts them, so that it can tell when there's
-// another.
-pub var change = Change.at_rest(@hunt.position)
-pub var changes = 0
-
-// How many moves into the hunt that change is. Only a replay takes this back.
-pub var shown_step = @hunt.moves().size
-
 pub live level = level_of(@deal.ground)
 pub live stars_won = stars_for(@hunt, @level.par, @has_had_hint)
-pub live last_step = (@hunt.story()?.size else 1) - 1
 live bookmark = Bookmark.of(@id, @deal, @hunt, @begun_on, @has_had_hint)
 
 // What the logbook is told of this hunt. A level has no place there.
 pub live entry: Entry? = match @deal.ground {
   :level(_) => none
   :sea(sea) => Entry { sea, begun_on: @begun_on, stars: @stars_won, has_had_hint: @has_had_hint }
-}
-
-pub live shown_trail: List<Cell> = match @hunt.story() {
-  some(story) => story[..@shown_step + 1].map(step => step.school)
-  none => []
-}
-
-// The picture shows the hunt as it stands, or once it's over, the step that the replay has come to.
-tested claim match @hunt.story() {
-  none => @change.after == @hunt.position and @shown_trail.is_empty()
-  some(story) =>
-    @change.after == story[@shown_step].position and @change.move == story[@shown_step].move
 }
 
 task greet {
@@ -72,13 +49,8 @@ fn resume_kept_hunt(is_wanted: fn(Bookmark) -> Bool) -> Resumed? {
   Resumed { bookmark: found, hunt: try found.resume() }
 }
 
-fn suits_address(found: Bookmark) -> Bool {
-  found.deal.suits_query(router.query("level"), router.query("sea"), router.query("seed"))
-}
-
 fn first_deal() -> Deal {
-  Deal.from_query(router.query("level"), router.query("sea"), router.query("seed"))
-    else Deal.at_random(progress.first_ground(@begun_on))
+  address.linked_deal() else Deal.at_random(progress.first_ground(@begun_on))
 }
 
 pub fn start(ground: Ground) {
@@ -87,9 +59,7 @@ pub fn start(ground: Ground) {
 }
 
 fn deal_afresh(ground: Ground) {
-  // A link's hunt is left behind, so a reload shouldn't go back to it.
-  if router.query("seed") is not none or router.query("sea") is not none { router.replace("/") }
-
+  address.leave_link()
   @id = page.uuid()
   @begun_on = today.day()
   @deal = Deal.at_random(ground)
@@ -99,9 +69,7 @@ fn deal_afresh(ground: Ground) {
 
 fn take_up(take next: Hunt) {
   messages.close_all()
-  replay.stop()
   @hunt = next
-  show(@hunt.moves().size, Change.at_rest(@hunt.position))
 }
 
 // Returns false, and changes nothing, unless another page has moved in this hunt.
@@ -124,9 +92,7 @@ pub fn catch_up() -> Bool {
 
 // Fails with a Refusal if the move isn't allowed.
 pub fn play(move: Move) {
-  before = copy @hunt.position
   @hunt.play(move)
-  show(@shown_step + 1, Change { before, move, after: @hunt.position })
 
   // A hint in any of the hunt's pages counts here.
   if kept.recent_hunts().has_hint_in(@id) { @has_had_hint = true }
@@ -150,30 +116,4 @@ pub fn ask_old_whale() -> Advice? {
 
   kept.change_recent_hunts(hunts => hunts.add_hint(@id))
   advice
-}
-
-pub action replay() {
-  restart if running
-
-  for step in 0..=@last_step {
-    show_again(step)
-    await sleep(if @change.move == :call { 1700ms } else { 1s })
-  }
-}
-
-pub fn scrub_to(step: Int) {
-  replay.stop()
-  show_again(step)
-}
-
-fn show_again(step: Int) {
-  story = @hunt.story() else return
-  before = story[max(step - 1, 0)].position
-  show(step, Change { before, move: story[step].move, after: story[step].position })
-}
-
-fn show(step: Int, take next: Change) {
-  @shown_step = step
-  @change = next
-  @changes += 1
 }

@@ -1,6 +1,7 @@
 // Opening a numbered sea by its link.
 import test_tabs { BrowserTab, css, open_blank_tab, open_tab, wait }
 import ./helpers { Player, settle }
+import ./rules/cell { Cell }
 import ./rules/hunt { Hunt }
 import ./rules/seas { numbered_sea }
 import ./words

@@ -6,16 +6,17 @@ import ./game
 import ./picture/layout { Layout, Point }
 import ./picture/scene { Scene }
 import ./picture/timing { Timing }
+import ./replay
 import ./rules/cell { Cell }
 
 live showing = Scene {
-  change: game.change,
+  change: replay.change,
   targets: controls.targets,
   cursor: controls.cursor,
   hint: controls.hinted_cell,
   aim: controls.aim,
-  trail: game.shown_trail,
-  ending: if game.shown_step == game.last_step { game.hunt.outcome } else { none },
+  trail: replay.shown_trail,
+  ending: if replay.shown_step == replay.last_step { game.hunt.outcome } else { none },
 }
 
 pub view Stage() {
@@ -57,10 +58,10 @@ const stillness = Timing { time: 0.0, age: 60.0 }
 
 fn animate(canvas: HTMLCanvasElement) {
   pen = canvas.get_context("2d") else return
-  var changes = game.changes, changed_at = 0.0, last_time = 0.0, heading = 0.0
+  var changes = replay.changes, changed_at = 0.0, last_time = 0.0, heading = 0.0
   loop {
     time = (await Window.next_frame()) / 1000.0
-    if changes != game.changes { (changes, changed_at) = (game.changes, time) }
+    if changes != replay.changes { (changes, changed_at) = (replay.changes, time) }
 
     is_still = Window.matches_media("(prefers-reduced-motion: reduce)")
     timing = if is_still { stillness } else { Timing { time, age: time - changed_at } }
