@@ -13,26 +13,25 @@ test "after each move but the last, a hunt comes back from its text just as it w
   has_had_hint: Bool,
   seed: Int,
 ) {
-  var rng = random.new(seed), hunt = deal.begin(), moves = List<Move>()
-  expect Bookmark.of(id, deal, hunt, begun_on, has_had_hint) is none
+  var outing = Outing { id, deal, begun_on, has_had_hint, hunt: deal.begin() }
+  var rng = random.new(seed), moves = List<Move>()
+  expect Bookmark.of(outing) is none
   loop {
-    move = random_move(edit rng, hunt.position.whale)
-    hunt.play(move) catch _ { continue }
+    move = random_move(edit rng, outing.hunt.position.whale)
+    outing.hunt.play(move) catch _ { continue }
     moves.push(move)
-    if hunt.outcome is not none { break }
+    if outing.hunt.outcome is not none { break }
 
-    text =
-      json.encode(Bookmark.of(id, deal, hunt, begun_on, has_had_hint) else panic("no bookmark"))
-    read_back = json.decode<Bookmark>(text)
+    read_back = json.decode<Bookmark>(json.encode(Bookmark.of(outing) else panic("no bookmark")))
     expect read_back == Bookmark { id, deal, moves, begun_on, has_had_hint }
-    expect read_back.resume() == hunt
+    expect read_back.resume() == outing
   }
 
-  expect Bookmark.of(id, deal, hunt, begun_on, has_had_hint) is none
+  expect Bookmark.of(outing) is none
 }
 
 test "a bookmark is no good with no move, with a refused one, or past the hunt's end" {
-  expect in_drop_off([:call, :call]).resume()?.position.turn == 2
+  expect in_drop_off([:call, :call]).resume()?.hunt.position.turn == 2
   expect in_drop_off([]).resume() is none
   expect in_drop_off([:call, :swim(Cell(5, 2)), :call]).resume() is none
   expect in_drop_off(List.filled(each(3, 4), Move.call)).resume() is none
@@ -44,5 +43,5 @@ test "a move to the very edge of the grid is refused, and doesn't overflow" {
 }
 
 test "no bookmark panics, or gives a hunt with only some of its moves" (bookmark: Bookmark) {
-  if bookmark.resume() is some(hunt) { expect hunt.moves() == bookmark.moves }
+  if bookmark.resume() is some(outing) { expect outing.hunt.moves() == bookmark.moves }
 }

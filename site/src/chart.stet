@@ -38,7 +38,7 @@ pub view Chart(on.close) {
         best = progress.best(level)
         <button
           aria-label="{level.name}, {best.with_noun("star", "stars")}"
-          aria-current={game.deal.ground == :level(index + 1)}
+          aria-current={game.ground == :level(index + 1)}
           on.click={start(:level(index + 1))}
         >
           <Thumbnail sea={level.sea}/>
@@ -60,7 +60,7 @@ view TodaysSea(on.pick) {
   <button
     class="today"
     aria-label="Today's sea, {@level.name}, {@best.with_noun("star", "stars")}, Streak: {@streak}"
-    aria-current={game.deal.ground == :sea(@number)}
+    aria-current={game.ground == :sea(@number)}
     on.click={on.pick()}
   >
     <Thumbnail sea={@level.sea}/>

@@ -28,7 +28,7 @@ pub view Ending(outcome: Outcome) {
     <Replay/>
     <Onward is_won={outcome == :caught}/>
     <footer>
-      <button class="ghost" on.click={messages.offer_link(address.link_to(game.deal))}>
+      <button class="ghost" on.click={messages.offer_link(address.link_to(game.outing.deal))}>
         <Icon name={icons.link}/>"Challenge a friend to this school"
       </button>
     </footer>
@@ -43,11 +43,11 @@ view CurrentStreak() {
 
 view Onward(is_won: Bool) {
   <div class="onward">
-    <button class.primary={not is_won} on.click={controls.start(game.deal.ground)}>
+    <button class.primary={not is_won} on.click={controls.start(game.ground)}>
       "Hunt again"
     </button>
     if is_won {
-      <button class="primary" on.click={controls.start(game.deal.ground.next(today.day()))}>
+      <button class="primary" on.click={controls.start(game.ground.next(today.day()))}>
         "Next hunt"
       </button>
     }

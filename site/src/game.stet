@@ -5,85 +5,82 @@ import ./bookmark { Bookmark }
 import ./deal { Deal, Ground, level_of }
 import ./kept
 import ./messages
+import ./outing { Outing }
 import ./progress
-import ./recent { Mark }
-import ./rules/hunt { Hunt }
+import ./rules/calendar { Day }
 import ./rules/logbook { Entry }
 import ./rules/old_whale { Advice }
 import ./rules/position { Move }
 import ./rules/stars { stars_for }
 import ./today
 
-data Resumed { bookmark: Bookmark, hunt: Hunt }
+pub var outing = resume_kept_hunt(found => address.suits(found.deal)) else first_outing()
 
-// The kept hunt, if the page opened with that.
-var resumed = resume_kept_hunt(found => address.suits(found.deal))
+pub live hunt = @outing.hunt
 
-var id = @resumed?.bookmark.id else page.uuid()
-var begun_on = @resumed?.bookmark.begun_on else today.day()
-pub var deal = @resumed?.bookmark.deal else first_deal()
-pub var hunt = @resumed?.hunt else @deal.begin()
-pub var has_had_hint = @resumed?.bookmark.has_had_hint else false
-
-pub live level = level_of(@deal.ground)
-pub live stars_won = stars_for(@hunt, @level.par, @has_had_hint)
-live bookmark = Bookmark.of(@id, @deal, @hunt, @begun_on, @has_had_hint)
+// A move leaves this as it was, so a numbered sea isn't drawn again for `level`.
+pub live ground = @outing.deal.ground
+pub live level = level_of(@ground)
+pub live stars_won = stars_for(@hunt, @level.par, @outing.has_had_hint)
 
 // What the logbook is told of this hunt. A level has no place there.
-pub live entry: Entry? = match @deal.ground {
+pub live entry: Entry? = match @ground {
   :level(_) => none
-  :sea(sea) => Entry { sea, begun_on: @begun_on, stars: @stars_won, has_had_hint: @has_had_hint }
+  :sea(sea) => Entry {
+    sea,
+    begun_on: @outing.begun_on,
+    stars: @stars_won,
+    has_had_hint: @outing.has_had_hint,
+  }
 }
 
+// Only a kept hunt is under way as the page opens.
 task greet {
-  if @resumed is not none { welcome_back() }
+  if @outing.is_under_way() { welcome_back() }
 }
 
 fn welcome_back() {
   messages.show_briefly("Your hunt in {@level.name} is as you left it.")
 }
 
-fn resume_kept_hunt(is_wanted: fn(Bookmark) -> Bool) -> Resumed? {
+fn resume_kept_hunt(is_wanted: fn(Bookmark) -> Bool) -> Outing? {
   found = try kept.read()
-  if not is_wanted(found) { return none }
-  Resumed { bookmark: found, hunt: try found.resume() }
+  if is_wanted(found) { found.resume() } else { none }
 }
 
-fn first_deal() -> Deal {
-  address.linked_deal() else Deal.at_random(progress.first_ground(@begun_on))
+fn first_outing() -> Outing {
+  day = today.day()
+  new_outing(address.linked_deal() else Deal.at_random(progress.first_ground(day)), day)
+}
+
+fn new_outing(deal: Deal, begun_on: Day) -> Outing {
+  Outing { id: page.uuid(), deal, begun_on, hunt: deal.begin() }
 }
 
 pub fn start(ground: Ground) {
-  kept.replace(none)
+  kept.drop()
   deal_afresh(ground)
 }
 
 fn deal_afresh(ground: Ground) {
   address.leave_link()
-  @id = page.uuid()
-  @begun_on = today.day()
-  @deal = Deal.at_random(ground)
-  @has_had_hint = false
-  take_up(@deal.begin())
+  take_up(new_outing(Deal.at_random(ground), today.day()))
 }
 
-fn take_up(take next: Hunt) {
+fn take_up(take next: Outing) {
   messages.close_all()
-  @hunt = next
+  @outing = next
 }
 
 // Returns false, and changes nothing, unless another page has moved in this hunt.
 pub fn catch_up() -> Bool {
-  if not kept.recent_hunts().is_ahead_of(@id, @hunt.moves().size) { return false }
+  if not kept.is_behind(@outing) { return false }
 
-  if resume_kept_hunt(found => found.id == @id) is some(latest) {
-    @begun_on = latest.bookmark.begun_on
-    @deal = latest.bookmark.deal
-    @has_had_hint = latest.bookmark.has_had_hint
-    take_up(latest.hunt)
+  if resume_kept_hunt(found => found.id == @outing.id) is some(latest) {
+    take_up(latest)
     welcome_back()
   } else {
-    deal_afresh(@deal.ground)
+    deal_afresh(@ground)
     messages.show_briefly("That hunt went on elsewhere, so here's a new one.")
   }
 
@@ -92,28 +89,17 @@ pub fn catch_up() -> Bool {
 
 // Fails with a Refusal if the move isn't allowed.
 pub fn play(move: Move) {
-  @hunt.play(move)
+  @outing.hunt.play(move)
 
-  // A hint in any of the hunt's pages counts here.
-  if kept.recent_hunts().has_hint_in(@id) { @has_had_hint = true }
-  kept.replace(@bookmark)
-  mark = Mark { id: @id, moves_made: @hunt.moves().size, has_had_hint: @has_had_hint }
-  kept.change_recent_hunts(hunts => hunts.add_move(mark))
+  // A hint in any of the hunt's pages counts here, so that's settled before anything is saved.
+  if kept.has_hint_in(@outing) { @outing.has_had_hint = true }
+  kept.note_move(@outing)
   if @entry is some(entry) { progress.log(entry) } else { progress.record(@level, @stars_won) }
 }
 
 pub fn ask_old_whale() -> Advice? {
   advice = try old_whale.advise(@hunt.position)
-  @has_had_hint = true
-
-  // Until the first move, nothing is kept and no other page can have the hunt.
-  if @bookmark is none { return advice }
-
-  // A reload mustn't wipe the hint out. But it's no move, so it can't displace another tab's hunt.
-  if kept.read() is some(found) and found.id == @id {
-    kept.replace(Bookmark { ..found, has_had_hint: true })
-  }
-
-  kept.change_recent_hunts(hunts => hunts.add_hint(@id))
+  @outing.has_had_hint = true
+  kept.note_hint(@outing)
   advice
 }

@@ -20,7 +20,7 @@ pub view Panel() {
   <section class="panel" aria-label="The hunt">
     <hgroup>
       <h2>
-        if game.deal.ground is :level(number) { <small>"Hunt {number}"</small> }
+        if game.ground is :level(number) { <small>"Hunt {number}"</small> }
         " {game.level.name}"
       </h2>
       <p>{game.level.introduction}</p>
@@ -34,7 +34,7 @@ pub view Panel() {
       <button class="ghost" on.click={controls.ask_for_hint()}>
         <Icon name={icons.lightbulb}/>"Hint"
       </button>
-      <button class="ghost" on.click={controls.start(game.deal.ground)}>
+      <button class="ghost" on.click={controls.start(game.ground)}>
         <Icon name={icons.rotate_ccw}/>"Start over"
       </button>
     </footer>

@@ -5,7 +5,7 @@ import ./rules/salvage
 
 const most_hunts = 50
 
-// Each hunt that's dealt has an id of its own, which the pages that pick it up share.
+// As much of an Outing as another page needs to know.
 pub data Mark { id: Text, moves_made: Int, has_had_hint: Bool }
 Mark is Json
 
