@@ -5,7 +5,7 @@ import ./controls
 import ./deal { Ground }
 import ./game
 import ./picture/layout { Layout, center_of }
-import ./progress
+import ./record/record
 import ./rules/calendar { sea_of }
 import ./rules/levels { levels }
 import ./rules/listing { last_sea }
@@ -35,15 +35,16 @@ pub view Chart(on.close) {
     </div>
     <div class="grounds">
       for index, level in levels key index {
-        best = progress.best(level)
+        ground = Ground.level(index + 1)
+        stars = record.best_stars(ground)
         <button
-          aria-label="{level.name}, {best.with_noun("star", "stars")}"
-          aria-current={game.ground == :level(index + 1)}
-          on.click={start(:level(index + 1))}
+          aria-label="{level.name}, {stars.with_noun("star", "stars")}"
+          aria-current={game.ground == ground}
+          on.click={start(ground)}
         >
           <Thumbnail sea={level.sea}/>
           <span>"{index + 1}. {level.name}"</span>
-          <BestStars best={best}/>
+          <BestStars stars={stars}/>
         </button>
       }
     </div>
@@ -54,12 +55,12 @@ view TodaysSea(on.pick) {
   live day = today.watch()
   live number = sea_of(@day.current)
   live level = numbered_sea(@number)
-  live best = progress.logbook.best(@number)
-  live streak = progress.logbook.streak(@day.current)
+  live stars = record.best_stars(:sea(@number))
+  live streak = record.streak(@day.current)
 
   <button
     class="today"
-    aria-label="Today's sea, {@level.name}, {@best.with_noun("star", "stars")}, Streak: {@streak}"
+    aria-label="Today's sea, {@level.name}, {@stars.with_noun("star", "stars")}, Streak: {@streak}"
     aria-current={game.ground == :sea(@number)}
     on.click={on.pick()}
   >
@@ -67,7 +68,7 @@ view TodaysSea(on.pick) {
     <span>
       <b>"Today's sea"</b>
       <span>{@level.name}</span>
-      <BestStars best={@best}/>
+      <BestStars stars={@stars}/>
       <Streak days={@streak}/>
     </span>
   </button>
@@ -77,9 +78,9 @@ pub view Streak(days: Int) {
   <span class="streak"><Icon name={icons.flame}/>"Streak: {days}"</span>
 }
 
-view BestStars(best: Stars) {
+view BestStars(stars: Stars) {
   <span>
-    for star in 1..=3 { <Star is_won={star <= best}/> }
+    for star in 1..=3 { <Star is_won={star <= stars}/> }
   </span>
 }
 

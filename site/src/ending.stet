@@ -5,7 +5,7 @@ import ./chart { Star, Streak }
 import ./controls
 import ./game
 import ./messages
-import ./progress
+import ./record/record
 import ./replay
 import ./rules/hunt { Outcome }
 import ./today
@@ -24,7 +24,7 @@ pub view Ending(outcome: Outcome) {
         <Star is_won={game.stars_won >= 3}/>"Do both within {game.level.par} turns, with no hint"
       </li>
     </ul>
-    if game.entry is some(entry) and entry.wins_its_day() { <CurrentStreak/> }
+    if game.outing.won_day() is not none { <CurrentStreak/> }
     <Replay/>
     <Onward is_won={outcome == :caught}/>
     <footer>
@@ -38,14 +38,12 @@ pub view Ending(outcome: Outcome) {
 view CurrentStreak() {
   live day = today.watch()
 
-  <Streak days={progress.logbook.streak(@day.current)}/>
+  <Streak days={record.streak(@day.current)}/>
 }
 
 view Onward(is_won: Bool) {
   <div class="onward">
-    <button class.primary={not is_won} on.click={controls.start(game.ground)}>
-      "Hunt again"
-    </button>
+    <button class.primary={not is_won} on.click={controls.start(game.ground)}>"Hunt again"</button>
     if is_won {
       <button class="primary" on.click={controls.start(game.ground.next(today.day()))}>
         "Next hunt"

@@ -6,9 +6,8 @@ import ./deal { Deal, Ground, level_of }
 import ./kept
 import ./messages
 import ./outing { Outing }
-import ./progress
+import ./record/record
 import ./rules/calendar { Day }
-import ./rules/logbook { Entry }
 import ./rules/old_whale { Advice }
 import ./rules/position { Move }
 import ./rules/stars { stars_for }
@@ -22,17 +21,6 @@ pub live hunt = @outing.hunt
 pub live ground = @outing.deal.ground
 pub live level = level_of(@ground)
 pub live stars_won = stars_for(@hunt, @level.par, @outing.has_had_hint)
-
-// What the logbook is told of this hunt. A level has no place there.
-pub live entry: Entry? = match @ground {
-  :level(_) => none
-  :sea(sea) => Entry {
-    sea,
-    begun_on: @outing.begun_on,
-    stars: @stars_won,
-    has_had_hint: @outing.has_had_hint,
-  }
-}
 
 // Only a kept hunt is under way as the page opens.
 task greet {
@@ -50,7 +38,7 @@ fn resume_kept_hunt(is_wanted: fn(Bookmark) -> Bool) -> Outing? {
 
 fn first_outing() -> Outing {
   day = today.day()
-  new_outing(address.linked_deal() else Deal.at_random(progress.first_ground(day)), day)
+  new_outing(address.linked_deal() else Deal.at_random(record.first_ground(day)), day)
 }
 
 fn new_outing(deal: Deal, begun_on: Day) -> Outing {
@@ -94,7 +82,7 @@ pub fn play(move: Move) {
   // A hint in any of the hunt's pages counts here, so that's settled before anything is saved.
   if kept.has_hint_in(@outing) { @outing.has_had_hint = true }
   kept.note_move(@outing)
-  if @entry is some(entry) { progress.log(entry) } else { progress.record(@level, @stars_won) }
+  record.add(@outing, @stars_won)
 }
 
 pub fn ask_old_whale() -> Advice? {

@@ -1,7 +1,7 @@
 // How far each of the latest hunts has come, in whichever page. A page goes by this to tell that
 // it's behind, even when its hunt has ended or is no longer the kept one.
 import json { Json }
-import ./rules/salvage
+import ./salvage
 
 const most_hunts = 50
 
@@ -16,8 +16,8 @@ pub Recent is Json { is_saved = true }
 pub fn Recent.new() -> Recent { Recent {} }
 
 // Skips any mark that's unreadable.
-pub fn Recent.read(saved: Str) -> Recent? {
-  Recent { marks: (try salvage.pieces<Recent>(saved)).flat_map(piece => piece.marks) }
+pub fn Recent.read(text: Str) -> Recent? {
+  Recent { marks: (try salvage.good_items<Recent>(text)).flat_map(item => item.marks) }
 }
 
 // Whether a page that has this many moves of the hunt is behind. Only a page that isn't can move,

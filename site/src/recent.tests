@@ -1,4 +1,4 @@
-import ./rules/helpers { Damage, shuffled_entries }
+import ./salvage { Damage, shuffled_items }
 
 fn second_move_in(id: Str) -> Mark { Mark { id, moves_made: 2, has_had_hint: false } }
 
@@ -39,8 +39,8 @@ test "whatever bad marks are among them, just the good ones are read" (
   seed: Int,
 ) {
   good = marks.map(mark => json.encode(mark))
-  entries = shuffled_entries(good, damage.map(bad => bad.outside(0, 0)), seed)
-  found = Recent.read("\{\"marks\":[{entries}]}") else panic("every mark was lost")
+  items = shuffled_items(good, damage.map(bad => bad.outside(0, 0)), seed)
+  found = Recent.read("\{\"marks\":[{items}]}") else panic("every mark was lost")
   expect found.marks.map(mark => json.encode(mark)).sorted() == good.sorted()
   expect Recent.read(json.encode(found)) == found
 }

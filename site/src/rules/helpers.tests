@@ -1,5 +1,4 @@
 // What the tests of the rules share, which is mostly random play.
-import json
 import random
 import ./cell { Cell }
 import ./hunt { Hunt }
@@ -56,40 +55,4 @@ pub fn expect_well_formed(sea: Sea) {
 
   // A link's seed counts through the haunts in reading order, as on a level.
   expect sea.haunts.keys() == sea.haunts.keys().sorted_by(cell => (cell.row, cell.column))
-}
-
-// What a saved number may have been turned into.
-pub type Damage =
-  | too_low(u16)
-  | too_high(u16)
-  | huge
-  | fraction
-  | text(Text)
-  | half_a_character
-  | null
-  | empty_list
-  | repeated_name
-  | deep_nest
-
-// JSON that isn't a whole number from `low` to `high`.
-pub fn Damage.outside(self, low: Int, high: Int) -> Text {
-  match self {
-    :too_low(by) => "{low - 1 - by}"
-    :too_high(by) => "{high + 1 + by}"
-    :huge => "9".repeat(400)
-    :fraction => "{low}.5"
-    :text(text) => json.quote(text)
-    :half_a_character => `"\ud83d"`
-    :null => "null"
-    :empty_list => "[]"
-    :repeated_name => `{"a":1,"a":2}`
-    :deep_nest => "[".repeat(200) + "]".repeat(200)
-  }
-}
-
-// Good and bad entries in any order, with commas between them.
-pub fn shuffled_entries(good: List<Text>, bad: List<Text>, seed: Int) -> Text {
-  var entries = good + bad, rng = random.new(seed)
-  rng.shuffle(edit entries)
-  entries.join(",")
 }

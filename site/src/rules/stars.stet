@@ -19,3 +19,8 @@ pub fn stars_for(hunt: Hunt, par: Int, has_had_hint: Bool) -> Stars {
   if not hunt.cloud_before_last_move().is_sure() { return 1 }
   if hunt.position.turn > par or has_had_hint { 2 } else { 3 }
 }
+
+// Gives a level or a sea the better of the stars that it has and those just won.
+pub fn keep_better<K: Key + Copy + Owned>(edit best: Map<K, Stars>, place: K, won: Stars) {
+  best[place] = max(best.get(place) else 0, won)
+}

@@ -1,8 +1,6 @@
 import test_tabs { css, open_blank_tab }
-import ./deal { LevelNumber }
-import ./helpers { Player, first_moves_in_sea_60, last_moves_in_sea_60, messages }
-import ./rules/cell { Cell }
-import ./rules/helpers as rule_helpers { Damage, shuffled_entries }
+import ../helpers { Player, first_moves_in_sea_60, last_moves_in_sea_60, messages }
+import ../rules/cell { Cell }
 
 with test_tabs
 
@@ -80,7 +78,7 @@ test "saved stars that can't be read count as none" {
 }
 
 // Today is 1 March 2027, which is day 20878.
-test "a bad entry in the saved seas costs no other star or day" {
+test "a bad item in the saved seas costs no other star or day" {
   set_time_limit(300s)
   saved_text = each(
     `{"best_by_sea":[[59,3],[58,2],[7,4]],"won_days":[20876,20877]}`,
@@ -102,7 +100,7 @@ test "a bad entry in the saved seas costs no other star or day" {
     == `{"best_by_sea":[[59,3],[58,2],[60,3]],"won_days":[20876,20877,20878]}`
 }
 
-test "a bad entry in the levels' stars costs no other level's" {
+test "a bad item in the levels' stars costs no other level's" {
   set_time_limit(120s)
   tab = open_blank_tab()
   saved_text = `{"best_by_name":{"First Bubbles":3,"The Narrows":2,"Black Sound":4}}`
@@ -153,21 +151,4 @@ test "after the ninth level comes today's sea, and a sea's stars are kept apart"
   expect stars_shown(player) == 3
   tab.click("Hunts")
   expect tab.is_visible("The Drop-off, 1 star") and tab.count(css(".grounds .won")) == 8 + 3
-}
-
-test "whatever bad entries are among them, just the levels' good stars are read" (
-  stars: List<(LevelNumber, Stars)>,
-  bad_stars: List<(LevelNumber, Damage)>,
-  seed: Int,
-) {
-  good = stars.map(((level, won)) => (levels[level - 1].name, won))
-  entries = shuffled_entries(
-    good.map(((name, won)) => "\"{name}\":{won}"),
-    bad_stars.map(((level, bad)) => "\"{levels[level - 1].name}\":{bad.outside(0, 3)}"),
-    seed,
-  )
-
-  found = Progress.read("\{\"best_by_name\":\{{entries}}}") else panic("the whole record was lost")
-  expect found.best_by_name.all((name, won) => good.has((name, won)))
-  expect good.all(((name, won)) => found.best_by_name.get(name) is some(best) and best >= won)
 }
