@@ -1,7 +1,7 @@
 // Has the old whale try a sea, to find out if it's fit to have a number.
 import /site/src/rules/hunt { Hunt }
 import /site/src/rules/level { Level }
-import /site/src/rules/old_whale
+import /site/src/rules/old_whale/old_whale
 
 // Whether the hints catch every school for sure, with no guess, and the longest hunt takes par.
 pub fn is_fair(level: Level) -> Bool { longest_hunt(level) == level.par }

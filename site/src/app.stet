@@ -11,7 +11,7 @@ import ./keyboard
 import ./messages { BrowserCopier, Copier }
 import ./panel { Panel }
 import ./rules/hunt { Hunt }
-import ./rules/old_whale
+import ./rules/old_whale/old_whale
 import ./sound
 import ./stage { Stage }
 

@@ -4,7 +4,7 @@ import ./deal { Ground }
 import ./game
 import ./replay
 import ./rules/cell { Cell }
-import ./rules/old_whale { Advice }
+import ./rules/old_whale/old_whale { Advice }
 import ./rules/position { Move, Refusal }
 import ./sound
 

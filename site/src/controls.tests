@@ -6,7 +6,7 @@ import ./deal { Deal }
 import ./helpers { Player, settle }
 import ./picture/layout { Point, center_of }
 import ./rules/call { Echo }
-import ./rules/old_whale
+import ./rules/old_whale/old_whale
 import ./rules/position { Position }
 
 with test_tabs

@@ -8,7 +8,7 @@ import ./messages
 import ./outing { Outing }
 import ./record/record
 import ./rules/calendar { Day }
-import ./rules/old_whale { Advice }
+import ./rules/old_whale/old_whale { Advice }
 import ./rules/position { Move }
 import ./rules/stars { stars_for }
 import ./today

@@ -3,7 +3,7 @@ import test_tabs { BrowserTab, TestColor, css, open_blank_tab, open_tab, wait }
 import ./deal { Deal, Ground, level_of }
 import ./picture/layout { Layout, Point, center_of }
 import ./rules/cell { Cell }
-import ./rules/old_whale
+import ./rules/old_whale/old_whale
 import ./rules/position { Move }
 import ./rules/sea { Sea }
 

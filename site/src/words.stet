@@ -3,7 +3,7 @@ import ./controls { Tool }
 import ./rules/call { Echo }
 import ./rules/curtain { curtain_range, curtain_turns }
 import ./rules/hunt { Hunt, Outcome }
-import ./rules/old_whale { Advice }
+import ./rules/old_whale/old_whale { Advice }
 import ./rules/position { Move, Position, Refusal }
 
 pub table range_of(echo: Echo) -> Str {

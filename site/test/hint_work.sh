@@ -9,7 +9,7 @@ cd "$(dirname "$0")/../.."
 limit=500000000
 
 # No level or sea has more than 61 cells of water.
-report=$(stet eval site/src/rules/old_whale.tests --for 5m --cost \
+report=$(stet eval site/src/rules/old_whale/old_whale.tests --for 5m --cost \
   'asks_for_hint(each(0..measured.size), each(0..60))' \
   'asks_for_late_hint(each(0..measured.size), each(0..61))')
 echo "$report"

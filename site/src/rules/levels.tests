@@ -1,6 +1,6 @@
 import ./helpers { is_sure_catch }
 import ./hunt { Hunt }
-import ./old_whale
+import ./old_whale/old_whale
 
 // Has the old whale finish some hunts without a guess. She's asked once for all that look alike.
 fn finish_all(take hunts: List<Hunt>) -> List<Hunt> {

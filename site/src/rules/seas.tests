@@ -3,7 +3,7 @@ import ./cell { Cell }
 import ./helpers { expect_well_formed, is_sure_catch }
 import ./hunt { Hunt }
 import ./listing { last_sea }
-import ./old_whale { Advice }
+import ./old_whale/old_whale { Advice }
 import ./sea { Sea }
 import ./stars
 

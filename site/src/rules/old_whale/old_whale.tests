@@ -1,10 +1,12 @@
 import random
-import ./helpers { is_sure_catch, random_move, wander }
-import ./hunt { Hunt }
-import ./level { Level }
-import ./levels { levels }
-import ./seas { numbered_sea }
-import ./stars { stars_for }
+import ../cell { Cell }
+import ../helpers { is_sure_catch, random_move, wander }
+import ../hunt { Hunt }
+import ../level { Level }
+import ../levels { levels }
+import ../sea { Sea }
+import ../seas { numbered_sea }
+import ../stars { stars_for }
 
 // Her moves, when the school begins in the map's first haunt.
 fn her_moves(map: Str, breath: Int, curtains: Int) -> List<Move> {
