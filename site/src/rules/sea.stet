@@ -1,6 +1,9 @@
 // The waters of one hunt, which never change while it's played.
 import ./cell { Cell }
 
+// How many steps through water a swim or a lunge can take. It has to agree with `is_in_reach`.
+pub const swim_reach = 2
+
 // Any cell that's neither `water` nor `deep` is rock.
 pub data Sea {
   water: Set<Cell>,

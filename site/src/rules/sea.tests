@@ -26,3 +26,10 @@ test "a cell is in reach just when it's two steps' swim or less" {
     }
   }
 }
+
+test "in open water, the cells in reach are those within `swim_reach`" {
+  whale_start = Cell(0, 0)
+  open = Sea { water: Set.of(whale_start.within(4)), deep: Set(), haunts: Set(), whale_start }
+  expect open.water.filter(cell => open.is_in_reach(whale_start, cell)).keys()
+    == whale_start.within(swim_reach)
+}

@@ -3,7 +3,7 @@
 import ../call { Answer, Echo }
 import ../cloud { Sounding }
 import ../position { Move, Position }
-import ./plans { can_lunge, first_move_of_search, first_move_of_strike, is_call_safe }
+import ./plans { can_lunge, move_toward_call, move_toward_lunge, is_call_safe }
 import ./stations { is_playable, stations_from }
 
 // With this many turns left or fewer, she won't give up her last lunge for the sake of a call.
@@ -42,15 +42,15 @@ pub fn advise(position: Position) -> Advice? {
   }
 
   stations = stations_from(position)
-  strike = first_move_of_strike(position, stations)
-  if position.cloud.is_sure() and strike is some(move) { return Advice { move } }
-  if first_move_of_search(position, stations) is some(move) {
-    is_last_chance = strike is not none and position.turns_left() <= last_turns
+  toward_lunge = move_toward_lunge(position, stations)
+  if position.cloud.is_sure() and toward_lunge is some(move) { return Advice { move } }
+  if move_toward_call(position, stations) is some(move) {
+    is_last_chance = toward_lunge is not none and position.turns_left() <= last_turns
     if not is_last_chance or leaves_a_lunge(position, move) { return Advice { move } }
   }
 
   // If no safe call would help, or calling would leave her no lunge, she has to gamble.
-  move = try strike
+  move = try toward_lunge
   Advice { move, is_guess: ends_in_guess(position, move) }
 }
 
@@ -69,9 +69,9 @@ fn ends_in_guess(position: Position, move: Move) -> Bool {
   advise(positions_after(position, move)[0]) is some(next) and next.is_guess
 }
 
-// Whether a search that begins with this move comes to a call after which, for some echo, a lunge
-// is in reach. She plans afresh after each move, so this does too, and it goes on past a call that
-// leaves no lunge, since a later one may corner the school.
+// Whether this move leads on to a call after which, for some echo, a lunge is in reach. She plans
+// afresh after each move, so this does too, and it goes on past a call that leaves no lunge, since
+// a later one may corner the school.
 fn leaves_a_lunge(position: Position, move: Move) -> Bool {
   proved require if move is :blow(_) {
     position.curtains_left > 0
@@ -84,8 +84,8 @@ fn leaves_a_lunge(position: Position, move: Move) -> Bool {
   var untried = positions_after(position, move)
   while untried.pop() is some(next) {
     stations = stations_from(next)
-    if move == :call and first_move_of_strike(next, stations) is not none { return true }
-    later = first_move_of_search(next, stations) else continue
+    if move == :call and move_toward_lunge(next, stations) is not none { return true }
+    later = move_toward_call(next, stations) else continue
     if leaves_a_lunge(next, later) { return true }
   }
 

@@ -107,8 +107,8 @@ test "she neither gambles nor gives up while a safe call could still be made" (s
   }
 }
 
-fn is_early_search(position: Position) -> Bool {
-  position.turns_left() > 5 and first_move_of_search(position, stations_from(position)) is not none
+fn is_early_plan_to_call(position: Position) -> Bool {
+  position.turns_left() > 5 and move_toward_call(position, stations_from(position)) is not none
 }
 
 test "her advice is called a guess just when it leads straight to a gamble" (seed: u32) {
@@ -124,9 +124,9 @@ test "her advice is called a guess just when it leads straight to a gamble" (see
     // Before the last five turns, she may set out for a call that she later gives up for a gamble.
     story = hunt.story() else []
     asked = story[max(story.size - 1 - taken.size, 0)..max(story.size - 1, 0)]
-    last_early_search = asked.find_last_where(step => is_early_search(step.position)) else -1
+    last_early_plan = asked.find_last_where(step => is_early_plan_to_call(step.position)) else -1
     for i, advice in taken {
-      expect advice.is_guess == (has_gambled and i > last_early_search)
+      expect advice.is_guess == (has_gambled and i > last_early_plan)
     }
   }
 }
@@ -253,9 +253,9 @@ test "in the last five turns, her hints catch some school if a lunge can be reac
 // What she'd advise if she put off every gamble for as long as a safe call could change the cloud.
 fn patient_move(position: Position) -> Move? {
   stations = stations_from(position)
-  strike = first_move_of_strike(position, stations)
-  if position.cloud.is_sure() and strike is not none { return strike }
-  if first_move_of_search(position, stations) is some(move) { move } else { strike }
+  toward_lunge = move_toward_lunge(position, stations)
+  if position.cloud.is_sure() and toward_lunge is not none { return toward_lunge }
+  if move_toward_call(position, stations) is some(move) { move } else { toward_lunge }
 }
 
 test "she never gambles away a school that more calls would have caught for sure" (seed: u32) {

@@ -1,7 +1,7 @@
 // How many turns the old whale expects a hunt to take, which is how she compares her plans.
 import ../call { Call, Echo }
 import ../cell { Cell }
-import ../sea { Sea }
+import ../sea { Sea, swim_reach }
 import ./stations { on_turn }
 
 // Her rules of thumb are all in turns.
@@ -42,7 +42,7 @@ internal fn Outlook.after_calling(
     narrowed = Set.of(echoing.map(flight => flight.1))
     if narrowed == cells { return F64.infinity() }
 
-    var turns = @guess(sea, narrowed)
+    var turns = @estimate(sea, narrowed)
     if calls > 1 {
       turns =
         min(turns, @after_calling(sea, on_turn(call, turn + 1), turn + 1, narrowed, calls - 1))
@@ -56,7 +56,7 @@ internal fn Outlook.after_calling(
 }
 
 // A rough count of the turns that it takes to shrink this cloud to one cell, and to close in.
-fn Outlook.guess(self, sea: Sea, cells: Set<Cell>) -> F64 {
+fn Outlook.estimate(self, sea: Sea, cells: Set<Cell>) -> F64 {
   size = F64(cells.size)
   turns_to_halve_a_cloud * size.log2()
     + cells.map(cell => @turns_to_close_in(sea, cell)).sum() / size
@@ -64,7 +64,9 @@ fn Outlook.guess(self, sea: Sea, cells: Set<Cell>) -> F64 {
 
 fn Outlook.turns_to_close_in(self, sea: Sea, prey: Cell) -> F64 {
   steps = @steps.get(prey) else return F64.infinity()
-  swims = F64(max(steps - 1, 0) / 2)
+
+  // The lunge itself covers the last stretch.
+  swims = F64(max(steps - 1, 0) / swim_reach)
   if @curtains_left > 0 { return swims }
 
   is_by_the_shore = prey.neighbors().count(cell => sea.is_rock(cell)) >= 2

@@ -20,7 +20,7 @@ internal spec fn can_lunge(position: Position, prey: Cell) -> Bool {
 }
 
 // Begins the quickest lunge at any cell of the cloud.
-internal fn first_move_of_strike(position: Position, stations: [Station]) -> Move? {
+internal fn move_toward_lunge(position: Position, stations: [Station]) -> Move? {
   proved require every station in stations { is_open(position, station) }
   proved require stations.first() == Station { cell: position.whale, swims: 0, first_swim: none }
   claim if result is some(move) {
@@ -75,23 +75,23 @@ internal spec fn is_call_safe(position: Position) -> Bool {
 // fence, she blows up to so many, each to keep some cell from the deep.
 type Tactic = herd | fence(curtains: Int)
 
-// Curtains are few, so she builds a fence only if she has to, and makes it as short as she can.
-internal fn first_move_of_search(position: Position, stations: [Station]) -> Move? {
+// Begins a plan for a safe call that changes the cloud. Curtains are few, so she builds a fence
+// only if she has to, and makes it as short as she can.
+internal fn move_toward_call(position: Position, stations: [Station]) -> Move? {
   proved require every station in stations { is_open(position, station) }
   claim if result is some(move) { is_playable(position, move) and move is not :lunge(_) }
   claim if result == :call { is_call_safe(position) and position.turns_left() >= 2 }
 
-  if first_move_of_plan(position, stations, :herd) is some(move) { return move }
+  if move_toward_call_using(position, stations, :herd) is some(move) { return move }
   for curtains in 1..=position.curtains_left {
-    if first_move_of_plan(position, stations, :fence(curtains)) is some(move) { return move }
+    if move_toward_call_using(position, stations, :fence(curtains)) is some(move) { return move }
   }
 
   none
 }
 
-// Begins the most promising plan of this shape: swim to a station, blow any curtains that the
-// tactic calls for, and call.
-fn first_move_of_plan(position: Position, stations: [Station], tactic: Tactic) -> Move? {
+// Begins the most promising such plan that uses this one tactic.
+fn move_toward_call_using(position: Position, stations: [Station], tactic: Tactic) -> Move? {
   proved require every station in stations { is_open(position, station) }
   claim if result is some(move) { is_playable(position, move) and move is not :lunge(_) }
   claim if result == :call { is_call_safe(position) and position.turns_left() >= 2 }

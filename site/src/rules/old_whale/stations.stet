@@ -2,6 +2,7 @@
 import ../call { Call }
 import ../cell { Cell }
 import ../position { Move, Position }
+import ../sea { swim_reach }
 
 // A cell to call or lunge from, and how to get there.
 internal data Station { cell: Cell, swims: Int, first_swim: Move? }
@@ -35,7 +36,7 @@ internal fn stations_from(position: Position) -> List<Station> {
     next += 1
     prove is_open(position, from)
     spec most = stations.size + position.cloud.sea.water.count(it => not seen.has(it))
-    for cell in from.cell.within(2) {
+    for cell in from.cell.within(swim_reach) {
       invariant stations.size + position.cloud.sea.water.count(it => not seen.has(it)) <= most
       invariant seen.has(position.whale) and every it in stations { is_open(position, it) }
 
