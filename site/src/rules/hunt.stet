@@ -14,6 +14,7 @@ pub data Step { move: Move?, position: Position, school: Cell }
 pub type Hunt {
   pub readonly position: Position,
   pub readonly outcome: Outcome?,
+  // The school is in exactly this one cell.
   school: Cell,
   steps: List<Step>,
 }
@@ -95,27 +96,28 @@ pub fn Hunt.cloud_before_last_move(self) -> read Cloud {
   @steps[max(@steps.size - 2, 0)].position.cloud
 }
 
-// Fails with a Refusal if the move isn't allowed.
+// Fails with a Refusal if the move isn't allowed. The claims are in six groups, and the first three
+// are what SPEC.md asks for.
 pub fn Hunt.play(edit self, move: Move) {
   spec before = old @position
-  claim fails == (old @outcome is not none or before.refusal(move) is not none)
-  claim if fails { identical(self, old self) }
 
-  // Only a call moves the school, by one step, and never through a standing curtain.
+  // 1. The school never crosses a standing curtain.
+  //
+  // Only a call moves it, by one step, and never over a border on which bubbles are drawn.
   claim if @school != old @school {
     move == :call
       and (old @school).steps_to(@school) == 1
       and every curtain in before.curtains { not curtain.separates(old @school, @school) }
   }
 
-  // So it never crosses a border on which bubbles are drawn.
   claim every curtain in before.curtains {
     not curtain.borders().has((old @school, @school))
       and not curtain.borders().has((@school, old @school))
   }
 
-  // Whatever the move, the cloud keeps just the schools that the player can't tell from the real
-  // one.
+  // 2. The cloud has just the cells that fit every call and move so far.
+  //
+  // Whatever the move, it keeps just the schools that the player can't tell from the real one.
   claim every from in before.cloud.cells {
     if succeeds and turns_out_alike(move, before, from, old @school) {
       @position.cloud.cells.has(moved_by(move, before, from))
@@ -128,7 +130,10 @@ pub fn Hunt.play(edit self, move: Move) {
     }
   }
 
-  // The cloud's clues are the calls and the lunge that were made, as they really turned out.
+  claim if move is :swim(_) | :blow(_) { identical(@position.cloud, before.cloud) }
+
+  // Its clues are the calls and the lunge that were made, as they really turned out. Cloud claims
+  // that its cells are those that fit all of its clues.
   claim identical(@position.cloud.sea, before.cloud.sea)
   claim if succeeds and move == :call {
     call = Call { whale: before.whale, curtains: before.curtains }
@@ -149,32 +154,39 @@ pub fn Hunt.play(edit self, move: Move) {
       and (answer.echo == :far) == (steps >= 5)
   }
 
+  // 3. A curtain lasts a whole number of turns.
+  //
   // Every move but a curtain takes one turn, and a curtain stands until its turns are up.
   claim if succeeds {
     @position.turn == before.turn + if move is :blow(_) { 0 } else { 1 }
-  }
-
-  claim if succeeds and move is :blow(middle) {
-    blown = Curtain { center: before.whale, middle, blown_on: before.turn }
-    @position.curtains == before.curtains + [blown]
   }
 
   claim every curtain in before.curtains {
     @position.curtains.has(curtain) == (@position.turn < curtain.blown_on + curtain_turns)
   }
 
+  // Only a blow raises a curtain, and it uses up one of those that are left.
+  claim if succeeds and move is :blow(middle) {
+    blown = Curtain { center: before.whale, middle, blown_on: before.turn }
+    @position.curtains == before.curtains + [blown]
+  }
+
   claim every curtain in @position.curtains {
     before.curtains.has(curtain) or move == :blow(curtain.middle)
   }
 
-  // A blow uses up one of the curtains that are left, and nothing else changes the whale's
-  // supplies.
-  claim @position.breath == before.breath
   claim if succeeds and move is :blow(_) {
     before.curtains_left > 0 and @position.curtains_left == before.curtains_left - 1
   } else {
     @position.curtains_left == before.curtains_left
   }
+
+  // 4. The whale makes just the moves that are allowed.
+  //
+  // A move that's refused changes nothing, and no move gives the whale more breath.
+  claim fails == (old @outcome is not none or before.refusal(move) is not none)
+  claim if fails { identical(self, old self) }
+  claim @position.breath == before.breath
 
   // Only a swim or a lunge moves the whale, and never far, or out of the water.
   claim if succeeds and move is :swim(cell) | :lunge(cell) {
@@ -185,19 +197,25 @@ pub fn Hunt.play(edit self, move: Move) {
     @position.whale == before.whale
   }
 
-  // Each move adds itself, the position that it led to and the school's real cell to the story.
-  // The rest of the story stays as it was.
-  claim if succeeds {
-    identical(@steps, old @steps + [Step { move, position: @position, school: @school }])
-  }
-
-  claim if succeeds { @moves() == old @moves() + [move] }
-  claim identical(@beginning(), old @beginning())
-
   // A swim or a curtain does just what its preview showed.
   claim if succeeds and move is :swim(_) | :blow(_) {
     @position.next_call() == before.call_after(move)
   }
+
+  // 5. A hunt ends just by a lunge, a dive or the last breath.
+  //
+  // A lunge or a dive on the last breath counts as that, and not as running out.
+  claim if succeeds {
+    has_dived = move == :call and before.cloud.sea.deep.has(@school)
+    (@outcome is some(:caught | :missed)) == (move is :lunge(_))
+      and (@outcome == :dived) == has_dived
+      and (@outcome is none)
+        == (move is not :lunge(_) and not has_dived and @position.turn < before.breath)
+  }
+
+  // A player who's sure never misses, and nobody catches a school that's somewhere else.
+  claim if succeeds and move is :lunge(_) and before.cloud.cells.size == 1 { @outcome == :caught }
+  claim if succeeds { (@outcome == :caught) == (move == :lunge(@school)) }
 
   // A school is never lost to a call that the player wasn't warned of.
   claim if succeeds and before.is_call_risky() returns false { @outcome != :dived }
@@ -211,23 +229,19 @@ pub fn Hunt.play(edit self, move: Move) {
     @outcome is some(:out_of_breath | :dived)
   }
 
-  // A player who's sure never misses, and nobody catches a school that's somewhere else.
-  claim if succeeds and move is :lunge(_) and before.cloud.cells.size == 1 { @outcome == :caught }
-  claim if succeeds { (@outcome == :caught) == (move == :lunge(@school)) }
-
-  // A swim or a curtain leaves the cloud alone, and a lucky catch can't pass for a sure one.
-  claim if move is :swim(_) | :blow(_) { identical(@position.cloud, before.cloud) }
-  claim if succeeds { identical(@cloud_before_last_move(), before.cloud) }
-
-  // A hunt ends just by a lunge, a dive or the last breath, and the first two come before the
-  // third.
+  // 6. The story is true.
+  //
+  // Each move adds itself, the position that it led to and the school's real cell. The rest of the
+  // story stays as it was.
   claim if succeeds {
-    has_dived = move == :call and before.cloud.sea.deep.has(@school)
-    (@outcome is some(:caught | :missed)) == (move is :lunge(_))
-      and (@outcome == :dived) == has_dived
-      and (@outcome is none)
-        == (move is not :lunge(_) and not has_dived and @position.turn < before.breath)
+    identical(@steps, old @steps + [Step { move, position: @position, school: @school }])
   }
+
+  claim if succeeds { @moves() == old @moves() + [move] }
+  claim identical(@beginning(), old @beginning())
+
+  // So a lucky catch can't pass for a sure one.
+  claim if succeeds { identical(@cloud_before_last_move(), before.cloud) }
 
   if @outcome is not none { fail Refusal.hunt_is_over }
   if @position.refusal(move) is some(refusal) { fail refusal }

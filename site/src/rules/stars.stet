@@ -4,16 +4,12 @@ import ./hunt { Hunt }
 pub type Stars = Int where 0 <= it <= 3
 
 pub fn stars_for(hunt: Hunt, par: Int, has_had_hint: Bool) -> Stars {
-  // Each star is won just for its own feat.
+  // Each star is won just for its own feat, so luck and hints can't earn what skill does.
   spec is_catch = hunt.outcome == :caught
   spec is_sure_catch = is_catch and hunt.cloud_before_last_move().cells.size == 1
   claim (result >= 1) == is_catch
   claim (result >= 2) == is_sure_catch
   claim (result == 3) == (is_sure_catch and hunt.position.turn <= par and not has_had_hint)
-
-  // Luck and hints can't earn what skill does.
-  claim if hunt.cloud_before_last_move().cells.size > 1 { result <= 1 }
-  claim if has_had_hint { result <= 2 }
 
   if hunt.outcome != :caught { return 0 }
   if not hunt.cloud_before_last_move().is_sure() { return 1 }
