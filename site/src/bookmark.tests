@@ -1,6 +1,6 @@
 import random
 import ./rules/cell { Cell }
-import ./rules/helpers { random_move }
+import ./rules/random_play { random_move }
 
 fn in_drop_off(moves: [Move]) -> Bookmark {
   Bookmark { deal: Deal { ground: :level(3), seed: 0 }, moves, begun_on: 0, has_had_hint: false }

@@ -6,7 +6,6 @@ import ./deal { Deal }
 import ./helpers { Player, settle }
 import ./picture/layout { Point, center_of }
 import ./rules/call { Echo }
-import ./rules/old_whale/old_whale
 import ./rules/position { Position }
 
 with test_tabs
@@ -203,18 +202,9 @@ test "a hint that's a guess says so" {
 fn hints_after(opening: [Move], seed: Int = 19) -> List<Text> {
   player = Player(7, seed, width: 700, height: 480)
   player.play(opening)
-
-  // A second copy of the hunt tells which cell is marked.
-  var hunt = Deal { ground: :level(7), seed }.begin(), said = List<Text>()
-  for move in opening { hunt.play(move) }
-  while hunt.outcome is none and old_whale.advise(hunt.position) is some(advice) {
-    player.tab.press("h")
-    said.push(player.news())
-    player.play([advice.move])
-    hunt.play(advice.move)
-  }
-
-  said + player.reads("hgroup p")
+  var twin = Deal { ground: :level(7), seed }.begin()
+  for move in opening { twin.play(move) }
+  player.follow_hints(twin) + player.reads("hgroup p")
 }
 
 test "calling first and then following the hints ends in a sure catch" {

@@ -2,9 +2,7 @@
 import test_tabs { BrowserTab, css, open_blank_tab, open_tab, wait }
 import ./helpers { Player, settle }
 import ./rules/cell { Cell }
-import ./rules/hunt { Hunt }
 import ./rules/seas { numbered_sea }
-import ./words
 
 with test_tabs
 
@@ -29,17 +27,6 @@ test "starting over keeps the sea, and leaves its link behind" {
   expect tab.texts(css("h2")) == ["Sea 60"] and tab.address() == "/"
 }
 
-// Asks the page for each hint, and follows it. The test's own old whale says which cell is marked,
-// and the page has to agree about the move.
-fn follow_hints(player: Player, take twin: Hunt) {
-  while twin.outcome is none and old_whale.advise(twin.position) is some(advice) {
-    player.tab.press("h")
-    expect player.news() == words.hint(advice, twin.position)
-    player.play([advice.move])
-    twin.play(advice.move)
-  }
-}
-
 test "a link gives the same sea and school a week later, in a browser that has stars" {
   set_time_limit(300s)
   sea = numbered_sea(60).sea
@@ -58,7 +45,7 @@ test "a link gives the same sea and school a week later, in a browser that has s
   expect player.reads(".tools button")[1] == "Curtain ×3"
   expect player.glowing_cells(sea.whale_start) == sea.haunts.keys()
 
-  follow_hints(player, Deal { ground: :sea(60), seed: 0 }.begin())
+  _ = player.follow_hints(Deal { ground: :sea(60), seed: 0 }.begin())
   expect player.reads("h2") == ["Sea 60 A mouthful of herring"]
   expect tab.count(css(".feats .won")) == 2
   settle()

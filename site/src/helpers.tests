@@ -3,9 +3,12 @@ import test_tabs { BrowserTab, TestColor, css, open_blank_tab, open_tab, wait }
 import ./deal { Deal, Ground, level_of }
 import ./picture/layout { Layout, Point, center_of }
 import ./rules/cell { Cell }
+import ./rules/hunt { Hunt }
+import ./rules/old_whale/following
 import ./rules/old_whale/old_whale
 import ./rules/position { Move }
 import ./rules/sea { Sea }
+import ./words
 
 pub data Player { tab: BrowserTab, sea: Sea, layout: Layout }
 
@@ -117,6 +120,21 @@ pub fn Player.corner_in_the_north(self) {
   @tab.click("Call")
   @pick(Cell(1, 1))
   @tab.click("Call")
+}
+
+// Asks the page for each hint, follows it, and returns what each said. `twin` is a copy of the page's
+// hunt, which tells which cell is marked, and the page has to agree about the move.
+pub fn Player.follow_hints(self, take twin: Hunt) -> List<Text> {
+  var ahead = copy twin, said = List<Text>()
+  for advice in following.follow_hints(edit ahead) {
+    @tab.press("h")
+    said.push(@news())
+    expect said.last() == words.hint(advice, twin.position)
+    @play([advice.move])
+    twin.play(advice.move)
+  }
+
+  said
 }
 
 // Catches a school that the test doesn't know, by the old whale's moves but without asking the page

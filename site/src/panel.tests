@@ -4,9 +4,9 @@ import test_tabs { css }
 import ./deal { Deal }
 import ./helpers { Player, settle }
 import ./rules/cell { Cell }
-import ./rules/helpers as random_play { random_move }
 import ./rules/hunt { Hunt }
 import ./rules/position { Move }
+import ./rules/random_play { random_move }
 
 with test_tabs
 

@@ -1,4 +1,4 @@
-import ./helpers { expect_well_formed }
+import ./sea_shape { expect_well_formed }
 
 test "a draft is in one piece, with a cloud, and no larger than The Outer Bank" (
   number: u16,

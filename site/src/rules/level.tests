@@ -1,10 +1,10 @@
 // Random hunts on every level, compared with a second version of the rules. That one is written
 // differently on purpose: it measures in the plane, and it keeps a countdown on each border.
 import random
-import ./helpers { random_move }
 import ./hunt { Outcome }
 import ./levels { levels }
 import ./position { Move, Position, Refusal }
+import ./random_play { random_move }
 
 data Border { a: Cell, b: Cell, turns: Int }
 

@@ -1,10 +1,11 @@
 import fnv
 import ./cell { Cell }
-import ./helpers { expect_well_formed, is_sure_catch }
 import ./hunt { Hunt }
 import ./listing { last_sea }
+import ./old_whale/following { is_sure_catch }
 import ./old_whale/old_whale { Advice }
 import ./sea { Sea }
+import ./sea_shape { expect_well_formed }
 import ./stars
 
 test "every sea keeps to the limits on its water, cloud, curtains and par" {

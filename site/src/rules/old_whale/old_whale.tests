@@ -1,23 +1,19 @@
 import random
 import ../cell { Cell }
-import ../helpers { is_sure_catch, random_move, wander }
 import ../hunt { Hunt }
 import ../level { Level }
 import ../levels { levels }
+import ../random_play { random_move, wander }
 import ../sea { Sea }
 import ../seas { numbered_sea }
 import ../stars { stars_for }
+import ./following { follow_adviser, follow_hints, follow_hints_in_all, is_sure_catch }
 
 // Her moves, when the school begins in the map's first haunt.
 fn her_moves(map: Str, breath: Int, curtains: Int) -> List<Move> {
   sea = Sea.from_map(map)
-  var hunt = Hunt(sea, sea.haunts.key_at(0), breath, curtains), moves = List<Move>()
-  while hunt.outcome is none and advise(hunt.position) is some(Advice { move, .. }) {
-    hunt.play(move)
-    moves.push(move)
-  }
-
-  moves
+  var hunt = Hunt(sea, sea.haunts.key_at(0), breath, curtains)
+  follow_hints(edit hunt).map(advice => advice.move)
 }
 
 test "she closes in on a school that she's sure of" {
@@ -83,26 +79,13 @@ fn can_call_somewhere(hunt: Hunt) -> Bool {
   false
 }
 
-// Takes her advice up to her next call, or for as long as she has any. It fails if a move is
-// refused.
-fn follow_until_call(edit hunt: Hunt) -> List<Advice> {
-  var taken = List<Advice>()
-  while hunt.outcome is none and advise(hunt.position) is some(advice) {
-    hunt.play(advice.move)
-    taken.push(advice)
-    if advice.move == :call { break }
-  }
-
-  taken
-}
-
 test "she neither gambles nor gives up while a safe call could still be made" (seed: u32) {
   set_time_limit(300s)
   var rng = random.new(seed)
   for level in levels.filter(level => not level.sea.deep.is_empty()) {
     start = wander(edit rng, level, breath: level.breath(), tries: 1 + rng.below(5))
     var hunt = copy start
-    has_called = follow_until_call(edit hunt).any(advice => advice.move == :call)
+    has_called = follow_hints(edit hunt, last_move: :call).any(advice => advice.move == :call)
     expect has_called or is_sure_catch(hunt) or not can_call_somewhere(start)
   }
 }
@@ -117,7 +100,7 @@ test "her advice is called a guess just when it leads straight to a gamble" (see
   for level in levels {
     // She gambles most when she's short of breath.
     var hunt = wander(edit rng, level, breath: 1 + rng.below(8), tries: rng.below(8))
-    taken = follow_until_call(edit hunt)
+    taken = follow_hints(edit hunt, last_move: :call)
     has_gambled =
       hunt.outcome is some(:caught | :missed) and hunt.cloud_before_last_move().cells.size > 1
 
@@ -138,7 +121,7 @@ test "it's no guess if the curtain for a lunge turns out to allow a safe call" {
 
   // The two cells are at opposite ends, too far apart to fence from one place.
   expect not can_call_somewhere(hunt)
-  expect follow_until_call(edit hunt).all(advice => not advice.is_guess)
+  expect follow_hints(edit hunt, last_move: :call).all(advice => not advice.is_guess)
   expect hunt.outcome is none and hunt.position.cloud.is_sure()
 }
 
@@ -152,23 +135,12 @@ fn hunt_after(number: Int, seed: Int, moves: [Move]) -> Hunt {
 
 fn calls(count: Int) -> List<Move> { List.filled(count, Move.call) }
 
-// Takes her advice for as long as she has any.
-fn follow_to_the_end(edit hunt: Hunt) -> List<Advice> {
-  var taken = List<Advice>()
-  while hunt.outcome is none and advise(hunt.position) is some(advice) {
-    hunt.play(advice.move)
-    taken.push(advice)
-  }
-
-  taken
-}
-
 test "late in the Skerries, she swims over and gambles on one of the last two cells" {
   var first = hunt_after(7, 6, calls(13)), second = hunt_after(7, 15, calls(13))
   expect first.position.cloud.cells == Set.of([Cell(5, 5), Cell(6, 3)])
 
-  taken = follow_to_the_end(edit first)
-  expect follow_to_the_end(edit second) == taken
+  taken = follow_hints(edit first)
+  expect follow_hints(edit second) == taken
   expect taken.all(advice => advice.is_guess)
   expect taken.last()?.move is some(:lunge(_)) and first.position.turn == 17
   expect [first, second].map(hunt => stars_for(hunt, 12, has_had_hint: true)).sorted() == [0, 1]
@@ -178,7 +150,7 @@ test "with two turns left in the Cove, she swims and lunges, since a call would 
   var hunt = hunt_after(1, 0, calls(11) + [Move.swim(Cell(-1, 2))])
   expect hunt.position.cloud.cells.size == 4
 
-  taken = follow_to_the_end(edit hunt)
+  taken = follow_hints(edit hunt)
   expect taken.size == 2 and taken.all(advice => advice.is_guess)
   expect taken[0].move is :swim(cell) and [Cell(0, 3), Cell(1, 1), Cell(1, 2)].has(cell)
   expect taken[1].move is :lunge(_)
@@ -188,7 +160,7 @@ test "she passes over a late gamble if there's still breath to be sure" {
   var hunt = hunt_after(1, each(1, 7), calls(10))
   expect hunt.position.cloud.cells == Set.of([Cell(3, 0), Cell(3, 3)])
   expect hunt.position.turns_left() == 4
-  expect follow_to_the_end(edit hunt).all(advice => not advice.is_guess)
+  expect follow_hints(edit hunt).all(advice => not advice.is_guess)
   expect is_sure_catch(hunt)
 }
 
@@ -226,27 +198,14 @@ fn can_reach_lunge(hunt: Hunt) -> Bool {
   false
 }
 
-// Plays some hunts for as long as there are hints. It asks once for all that look alike.
-fn play_out(take hunts: List<Hunt>, hint: fn(Position) -> Move?) -> List<Hunt> {
-  for i in 0..hunts.size {
-    while hunts[i].outcome is none and hint(hunts[i].position) is some(move) {
-      position = copy hunts[i].position
-      for edit hunt in hunts {
-        if hunt.outcome is none and hunt.position == position { hunt.play(move) }
-      }
-    }
-  }
-
-  hunts
-}
-
 test "in the last five turns, her hints catch some school if a lunge can be reached" (seed: u32) {
   set_time_limit(300s)
   var rng = random.new(seed)
   for level in levels {
-    hunts = late_hunts(edit rng, level, turns_left: 1 + rng.below(5))
+    var hunts = late_hunts(edit rng, level, turns_left: 1 + rng.below(5))
     if not can_reach_lunge(hunts[0]) { continue }
-    expect play_out(hunts, position => advise(position)?.move).any(hunt => hunt.outcome == :caught)
+    _ = follow_hints_in_all(edit hunts)
+    expect hunts.any(hunt => hunt.outcome == :caught)
   }
 }
 
@@ -262,10 +221,11 @@ test "she never gambles away a school that more calls would have caught for sure
   set_time_limit(300s)
   var rng = random.new(seed)
   for level in levels {
-    hunts = late_hunts(edit rng, level, turns_left: 2 + rng.below(5))
-    followed = play_out(hunts, position => advise(position)?.move)
-    for i, patient in play_out(hunts, patient_move) {
-      expect is_sure_catch(followed[i]) or not is_sure_catch(patient)
+    var hers = late_hunts(edit rng, level, turns_left: 2 + rng.below(5)), patient = copy hers
+    _ = follow_hints_in_all(edit hers)
+    _ = follow_adviser(edit patient, it => Advice { move: try patient_move(it) })
+    for i in 0..hers.size {
+      expect is_sure_catch(hers[i]) or not is_sure_catch(patient[i])
     }
   }
 }
@@ -283,7 +243,7 @@ test "with six turns left, a swim toward a gamble that she'll go through with is
   // The curtain for this lunge allows a safe call, but too late for a lunge after it.
   var hunt = Hunt(levels[4].sea, Cell(3, 1), breath: 10, curtains: 4)
   for move in [Move.swim(Cell(3, 3))] + calls(3) { hunt.play(move) }
-  expect follow_to_the_end(edit hunt).all(advice => advice.is_guess)
+  expect follow_hints(edit hunt).all(advice => advice.is_guess)
   expect hunt.outcome == :caught and not is_sure_catch(hunt)
 }
 
