@@ -6,14 +6,14 @@
 //        (-1,3) (0,3)  [1,3]  [2,3]  [3,3]
 //            (-1,4) (0,4)  [1,4]
 import test_tabs { css, open_tab, wait }
-import ./helpers { Player, settle }
+import ./helpers { Player, settle, small_window }
 import ./picture/layout { Point, center_of }
 import ./rules/cell { Cell }
 
 with test_tabs
 
 test "the first screen counts the cloud's cells by their echoes" {
-  player = Player(1, 0)
+  player = Player(:level(1), seed: 0)
   expect player.reads("h2") == ["Hunt 1 The Cove"]
   expect player.news() == helpers.opening(11)
   expect player.reads(".forecast b") == ["3 near", "8 middling", "0 far"]
@@ -22,7 +22,7 @@ test "the first screen counts the cloud's cells by their echoes" {
 }
 
 test "a call keeps the cells that fit its echo, and moves them a step away" {
-  player = Player(1, 4)
+  player = Player(:level(1), seed: 4)
   player.tab.click("Call")
   expect player.news() == "The echo was near. They're in one of 3 cells."
   expect player.glowing_cells(Cell(0, 2)) == [Cell(3, 0), Cell(3, 2), Cell(2, 3)]
@@ -33,7 +33,7 @@ test "a call keeps the cells that fit its echo, and moves them a step away" {
 }
 
 test "an arrow shows where a cell would flee, and a ring that it's cornered" {
-  player = Player(1, 0)
+  player = Player(:level(1), seed: 0)
   settle()
   expect player.color_between(Cell(2, 1), Cell(3, 0)).r > 180
   expect player.color_between(Cell(3, 2), Cell(4, 1)).r < 100
@@ -42,7 +42,7 @@ test "an arrow shows where a cell would flee, and a ring that it's cornered" {
 }
 
 test "a call that could lose the school has a warning and a red arrow" {
-  player = Player(3, 1)
+  player = Player(:level(3), seed: 1)
   expect player.reads(".peril").join("") == ""
   player.tab.click("Call")
   expect player.reads(".peril") == ["A call now will lose them to the deep."]
@@ -52,12 +52,12 @@ test "a call that could lose the school has a warning and a red arrow" {
 }
 
 test "the warning counts the cells at risk" {
-  expect Player(7, 0).reads(".peril") == ["1 cell would flee into the deep."]
+  expect Player(:level(7), seed: 0).reads(".peril") == ["1 cell would flee into the deep."]
 }
 
 test "the Skerries alone opens by warning against a call" {
   level = each(1..=9)
-  player = Player(level, 2, width: 700, height: 480)
+  player = Player(:level(level), seed: 2, window: small_window)
   expect player.news()
     == if level == 7 {
       "The school hides in one of 25 glowing cells. A call from here could lose them."
@@ -67,7 +67,7 @@ test "the Skerries alone opens by warning against a call" {
 }
 
 test "starting over brings back the whole cloud and a full breath" {
-  player = Player(1, 4)
+  player = Player(:level(1), seed: 4)
   player.tab.click("Call")
   player.tab.click("Start over")
   expect player.news() == helpers.opening(11)
@@ -79,7 +79,7 @@ test "a link to a level that doesn't exist opens the first" {
 }
 
 test "on a phone, the sea and every move are on the first screen" {
-  player = Player(9, 0, width: 375, height: 700)
+  player = Player(:level(9), seed: 0, window: (375, 700))
   expect not player.tab.overflows_horizontally(css("html"))
   lunge = player.tab.bounding_box("Lunge")
   expect lunge.y + lunge.height <= 700.0
@@ -93,20 +93,20 @@ test "the rules explain the seas and the streak" {
 }
 
 test "on a phone, Hunts fits across the screen" {
-  tab = Player(1, 0, width: 340, height: 700).tab
+  tab = Player(:level(1), seed: 0, window: (340, 700)).tab
   tab.click("Hunts")
   expect not tab.overflows_horizontally(css("dialog, .seas button"))
 }
 
 test "the page stays muted after a reload" {
-  player = Player(1, 0)
+  player = Player(:level(1), seed: 0)
   player.tab.click("Mute")
   player.tab.reload()
   expect player.tab.is_visible("Unmute")
 }
 
 test "with reduced motion, a call's result is drawn at once" {
-  player = Player(1, 4)
+  player = Player(:level(1), seed: 4)
   player.tab.set_reduced_motion(true)
   player.tab.set_frame_rate(10)
   wait(1s)
@@ -117,10 +117,10 @@ test "with reduced motion, a call's result is drawn at once" {
 
 test "clicking about at random breaks nothing" {
   set_time_limit(180s)
-  Player(3, 7, width: 700, height: 480).tab.run_random_steps(40)
+  Player(:level(3), seed: 7, window: small_window).tab.run_random_steps(40)
 }
 
 test "in a short window, the hint is still in view" {
-  hint = Player(7, 0, width: 1366, height: 660).tab.bounding_box("Hint")
+  hint = Player(:level(7), seed: 0, window: (1366, 660)).tab.bounding_box("Hint")
   expect hint.y + hint.height <= 660.0
 }

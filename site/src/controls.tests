@@ -3,7 +3,7 @@
 import random
 import test_tabs { css }
 import ./deal { Deal }
-import ./helpers { Player, settle }
+import ./helpers { Player, settle, small_window }
 import ./picture/layout { Point, center_of }
 import ./rules/call { Echo }
 import ./rules/position { Position }
@@ -11,7 +11,7 @@ import ./rules/position { Position }
 with test_tabs
 
 test "hovering previews a swim, and a click makes it without startling anything" {
-  player = Player(1, 0)
+  player = Player(:level(1), seed: 0)
   player.hover(Cell(2, 2))
   expect player.reads(".forecast b") == ["11 near", "0 middling", "0 far"]
   player.tab.hover("Call")
@@ -24,7 +24,7 @@ test "hovering previews a swim, and a click makes it without startling anything"
 }
 
 test "a move that's refused says why, and costs nothing" {
-  player = Player(1, 0)
+  player = Player(:level(1), seed: 0)
   player.pick(Cell(3, 2))
   expect player.news() == "That's out of reach. You can go two steps, through water."
   player.tab.click("Curtain ×0")
@@ -39,7 +39,7 @@ test "a move that's refused says why, and costs nothing" {
 
 test "each of the other refusals has its own sentence too" {
   set_time_limit(120s)
-  player = Player(3, 7)
+  player = Player(:level(3), seed: 7)
   tries: List<(Move, Text)> = [
     (:swim(Cell(-1, 2)), "You're already there."),
     (:swim(Cell(-1, 1)), "That isn't open water."),
@@ -66,7 +66,7 @@ fn shows_curtain(player: Player) -> Bool {
 
 test "a curtain takes no turn, and is drawn for the three turns that the page says" {
   set_time_limit(120s)
-  player = Player(3, 7)
+  player = Player(:level(3), seed: 7)
   expect not shows_curtain(player)
   player.tab.click("Curtain ×3")
   player.pick(Cell(3, 2))
@@ -84,7 +84,7 @@ test "a curtain takes no turn, and is drawn for the three turns that the page sa
 }
 
 test "a double click blows one curtain" {
-  player = Player(3, 7)
+  player = Player(:level(3), seed: 7)
   player.tab.click("Curtain ×3")
   player.hover(Cell(1, 2))
   player.tab.double_click(css("canvas"))
@@ -92,13 +92,13 @@ test "a double click blows one curtain" {
 }
 
 test "a double click on Call stops short of a call that's risky" {
-  player = Player(3, 1)
+  player = Player(:level(3), seed: 1)
   player.tab.double_click("Call")
   expect player.turns_taken() == 1
 }
 
 test "a finger previews with one tap, and moves with a second on the same cell" {
-  player = Player(1, 0)
+  player = Player(:level(1), seed: 0)
   player.tap(Cell(1, 2))
   player.tap(Cell(2, 2))
   expect player.turns_taken() == 0
@@ -113,7 +113,7 @@ test "a finger previews with one tap, and moves with a second on the same cell" 
 
 test "after a change of tool, a finger's first tap is still only a preview" {
   set_time_limit(120s)
-  player = Player(1, 0)
+  player = Player(:level(1), seed: 0)
   player.pick(Cell(2, 2))
   player.tap(Cell(3, 0))
   if each("button", "key") == "key" { player.tab.press("l") } else { player.tab.tap("Lunge") }
@@ -122,7 +122,7 @@ test "after a change of tool, a finger's first tap is still only a preview" {
 }
 
 // Whether the page shows this position, and previews just this move.
-fn expect_page_at(player: Player, position: Position, previewed: Move?) {
+fn expect_position_shown(player: Player, position: Position, previewed: Move?) {
   expect player.turns_taken() == position.turn
   expect player.tab.is_visible("Curtain ×{position.curtains_left}")
   expect player.news().starts_with("This is only a preview.") == (previewed is not none)
@@ -134,7 +134,7 @@ fn expect_page_at(player: Player, position: Position, previewed: Move?) {
 test "whatever came before, a finger moves just by a second tap on a move that's called a preview" {
   set_time_limit(300s)
   var rng = random.new(each(1, 2, 3))
-  player = Player(3, 7, width: 700, height: 480)
+  player = Player(:level(3), seed: 7, window: small_window)
 
   // A second copy of the hunt tells what each tap should do.
   var hunt = Deal { ground: :level(3), seed: 7 }.begin(), previewed: Move? = none, cell = Cell(1, 2)
@@ -160,14 +160,14 @@ test "whatever came before, a finger moves just by a second tap on a move that's
     }
 
     if hunt.outcome is not none { break }
-    expect_page_at(player, hunt.position, previewed)
+    expect_position_shown(player, hunt.position, previewed)
   }
 
   expect player.tab.is_visible("Hunt again") == (hunt.outcome is not none)
 }
 
 test "starting over puts the tool away, and restores the curtains" {
-  player = Player(3, 7)
+  player = Player(:level(3), seed: 7)
   player.tab.click("Curtain ×3")
   player.pick(Cell(3, 2))
   player.tab.click("Start over")
@@ -176,7 +176,7 @@ test "starting over puts the tool away, and restores the curtains" {
 }
 
 test "a hint picks the tool and marks the cell" {
-  player = Player(1, 1)
+  player = Player(:level(1), seed: 1)
   player.tab.click("Hint")
   expect player.news() == "The old whale would call from here."
   player.corner_in_the_north()
@@ -190,7 +190,7 @@ test "a hint picks the tool and marks the cell" {
 
 test "a hint that's a guess says so" {
   set_time_limit(120s)
-  player = Player(1, 0)
+  player = Player(:level(1), seed: 0)
   for swim in 1..=13 { player.pick(Cell(swim % 2, 2)) }
   player.tab.click("Hint")
   expect player.news()
@@ -200,7 +200,7 @@ test "a hint that's a guess says so" {
 // Begins the Skerries with these moves, and then does all that's advised. It returns what each hint
 // said, and last the verdict.
 fn hints_after(opening: [Move], seed: Int = 19) -> List<Text> {
-  player = Player(7, seed, width: 700, height: 480)
+  player = Player(:level(7), seed: seed, window: small_window)
   player.play(opening)
   var twin = Deal { ground: :level(7), seed }.begin()
   for move in opening { twin.play(move) }
@@ -234,7 +234,7 @@ test "late hints lead to a gamble, and each says so" {
 }
 
 test "the lunge is put in hand once it's certain" {
-  player = Player(1, 1)
+  player = Player(:level(1), seed: 1)
   player.corner_in_the_north()
   expect player.news() == "The echo was near. You know just where they are."
   expect player.tool() == "Lunge"
@@ -247,7 +247,7 @@ fn tint_of(player: Player, cell: Cell) -> Echo {
 }
 
 test "each cell has the color of the echo that it would give after the previewed swim" {
-  player = Player(1, 0)
+  player = Player(:level(1), seed: 0)
   row = [Cell(2, 2), Cell(3, 2), Cell(4, 2)]
   settle()
   expect row.map(cell => tint_of(player, cell)) == [:near, :middling, :middling]

@@ -5,7 +5,7 @@ import ./rules/cell { Cell }
 with test_tabs
 
 test "a catch shows the school's real trail" {
-  player = Player(1, 4)
+  player = Player(:level(1), seed: 4)
   player.chase_east()
   expect player.reads("h2") == ["The Cove A mouthful of herring"]
   expect player.reads("hgroup p") == ["You gambled on one cell of 3, and caught them in 6 turns."]
@@ -17,7 +17,7 @@ test "a catch shows the school's real trail" {
 test "until it's over, two hunts that have sounded alike look alike" {
   var looks = List<(Text, List<Cell>, Bool)>()
   for seed in [1, 4] {
-    player = Player(1, seed)
+    player = Player(:level(1), seed: seed)
     player.tab.click("Call")
     cloud = player.glowing_cells(Cell(0, 2))
     looks.push((player.reads("main").join(""), cloud, player.is_gold(Cell(2, 2), Cell(3, 2))))
@@ -28,14 +28,14 @@ test "until it's over, two hunts that have sounded alike look alike" {
 }
 
 test "the same moves miss a school that began somewhere else" {
-  player = Player(1, 1)
+  player = Player(:level(1), seed: 1)
   player.chase_east()
   expect player.reads("h2") == ["The Cove A mouthful of water"]
   expect player.reads("hgroup p") == ["You gambled on one cell of 3, and they were in another."]
 }
 
 test "a hunt ends when the school dives, and the sea then takes no more moves" {
-  player = Player(3, 1)
+  player = Player(:level(3), seed: 1)
   player.tab.click("Call")
   player.tab.click("Call")
   player.pick(Cell(0, 2))
@@ -45,7 +45,7 @@ test "a hunt ends when the school dives, and the sea then takes no more moves" {
 }
 
 test "a hunt ends when the breath runs out" {
-  player = Player(1, 4)
+  player = Player(:level(1), seed: 4)
   for _ in 0..13 { player.tab.click("Call") }
   expect player.reads(".breath span") == ["Breath for 1 turn", "13 taken, par 9"]
   player.tab.click("Call")
@@ -53,7 +53,7 @@ test "a hunt ends when the breath runs out" {
 }
 
 test "the replay runs from the start, and the slider takes over from it" {
-  player = Player(1, 4)
+  player = Player(:level(1), seed: 4)
   player.chase_east()
   player.tab.click("Replay the hunt")
   expect player.reads(".replay p") == ["The hunt begins. The cloud has 11 cells."]
@@ -66,7 +66,7 @@ test "the replay runs from the start, and the slider takes over from it" {
 }
 
 test "hunting again in the middle of a replay starts clean" {
-  player = Player(1, 4)
+  player = Player(:level(1), seed: 4)
   player.chase_east()
   player.tab.click("Replay the hunt")
   player.tab.click("Hunt again")
@@ -78,7 +78,7 @@ test "until it's over, no cell or border of the picture gives the school away" {
   set_time_limit(120s)
   var looks = List<List<TestColor>>()
   for seed in [1, 4] {
-    player = Player(1, seed)
+    player = Player(:level(1), seed: seed)
 
     // Nothing sways then, so two pictures of the same thing are the same to the pixel.
     player.tab.set_reduced_motion(true)
@@ -97,7 +97,7 @@ test "until it's over, no cell or border of the picture gives the school away" {
 }
 
 test "the replay names each move, and a curtain shares its turn with the move after it" {
-  player = Player(3, 7)
+  player = Player(:level(3), seed: 7)
   player.play([:swim(Cell(0, 2)), :blow(Cell(1, 2)), :lunge(Cell(1, 2))])
   captions = [0, 1, 2, 3].flat_map(step => {
     player.tab.type("Move", "{step}")
@@ -115,7 +115,7 @@ test "the replay names each move, and a curtain shares its turn with the move af
 test "a catch leaves one cell in the cloud, and a miss takes out the cell that was struck" {
   set_time_limit(120s)
   (seed, cells) = each((4, "1 cell"), (1, "2 cells"))
-  player = Player(1, seed)
+  player = Player(:level(1), seed: seed)
   player.chase_east()
   expect player.reads(".replay p") == ["Turn 6: you lunge. The cloud has {cells}."]
   player.tab.type("Move", "5")

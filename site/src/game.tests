@@ -1,5 +1,5 @@
 // Opening a numbered sea by its link.
-import test_tabs { BrowserTab, css, open_blank_tab, open_tab, wait }
+import test_tabs { css, open_blank_tab, open_tab, wait }
 import ./helpers { Player, settle }
 import ./rules/cell { Cell }
 import ./rules/seas { numbered_sea }
@@ -39,15 +39,14 @@ test "a link gives the same sea and school a week later, in a browser that has s
   }
 
   wait(24h * days)
-  tab.visit("/?sea=60&seed={seed}")
-  player = Player.at(tab, :sea(60))
+  player = Player.visiting(tab, :sea(60), seed: seed)
   expect player.reads(".breath span") == ["Breath for 14 turns", "0 taken, par 9"]
   expect player.reads(".tools button")[1] == "Curtain ×3"
   expect player.glowing_cells(sea.whale_start) == sea.haunts.keys()
 
   _ = player.follow_hints(Deal { ground: :sea(60), seed: 0 }.begin())
   expect player.reads("h2") == ["Sea 60 A mouthful of herring"]
-  expect tab.count(css(".feats .won")) == 2
+  expect player.stars_shown() == 2
   settle()
   expect [2, 3].map(n => player.is_gold(Cell(n, 3), Cell(n + 1, 3))) == [false, true]
 
@@ -59,7 +58,7 @@ test "a link gives the same sea and school a week later, in a browser that has s
 
 test "a catch in a sea leads to another, and a loss leads nowhere" {
   set_time_limit(120s)
-  player = Player.at(open_tab("/?sea=60&seed=0"), :sea(60))
+  player = Player(:sea(60), seed: 0)
   while not player.tab.is_visible("Hunt again") { player.tab.press("c") }
   expect player.reads(".onward button") == ["Hunt again"]
 

@@ -12,13 +12,35 @@ import ./words
 
 pub data Player { tab: BrowserTab, sea: Sea, layout: Layout }
 
-// Opens a level. The seed counts through the map's haunts in reading order, from 0.
-pub fn Player.new(level: Int, seed: Int, width: Int = 1280, height: Int = 800) -> Player {
+// A test's Chromium paints the canvas without a GPU, so a test with many steps is quicker in a
+// small window. This one is still wide enough to have the panel beside the sea.
+pub const small_window = (700, 480)
+
+pub fn blank_tab(window: (Int, Int)) -> BrowserTab {
   tab = open_blank_tab()
-  tab.resize(width, height)
-  tab.visit("/?level={level}&seed={seed}")
-  Player.at(tab, :level(level))
+  tab.resize(window.0, window.1)
+  tab
 }
+
+// Opens a link in a new tab. The seed counts through the map's haunts in reading order, from 0.
+// Only a sea's link can do without one.
+pub fn Player.new(ground: Ground, seed: Int? = none, window: (Int, Int) = (1280, 800)) -> Player {
+  Player.visiting(blank_tab(window), ground, seed: seed)
+}
+
+// The same, in a tab that the test has already.
+pub fn Player.visiting(tab: BrowserTab, ground: Ground, seed: Int? = none) -> Player {
+  place = match ground {
+    :level(number) => "level={number}"
+    :sea(number) => "sea={number}"
+  }
+
+  tab.visit(if seed is some(given) { "/?{place}&seed={given}" } else { "/?{place}" })
+  Player.at(tab, ground)
+}
+
+// Opens a new tab with no link, where the test expects this ground.
+pub fn Player.without_link(ground: Ground) -> Player { Player.at(open_tab("/"), ground) }
 
 // Takes over a tab that shows this ground.
 pub fn Player.at(tab: BrowserTab, ground: Ground) -> Player {
@@ -70,10 +92,23 @@ pub fn Player.tap(self, cell: Cell) {
 }
 
 pub fn Player.turns_taken(self) -> Int { @tab.count(css(".breath i.spent")) }
+pub fn Player.stars_shown(self) -> Int { @tab.count(css(".feats .won")) }
 pub fn Player.tool(self) -> Text { @reads(".tools [aria-pressed=true]").join("") }
 
 pub fn messages(tab: BrowserTab) -> List<Text> {
   tab.texts(css(".toast")).map(text => text.replace(" ×", ""))
+}
+
+pub fn streak_at_ending(tab: BrowserTab) -> List<Text> { tab.texts(css(".ending .streak")) }
+
+pub fn as_left(place: Str) -> Text { "Your hunt in {place} is as you left it." }
+
+// Expects a hunt that isn't over, with just this message or none. The Cove and Sea 60 have par 9.
+pub fn expect_hunt(tab: BrowserTab, heading: Str, turns: Int, message: Text? = none, par: Int = 9) {
+  expect tab.texts(css("h2")) == [heading]
+  expect tab.texts(css(".breath span"))[1] == "{turns} taken, par {par}"
+  expect tab.count(css(".breath i.spent")) == turns
+  expect messages(tab) == if message is some(text) { [text] } else { List<Text>() }
 }
 
 // Lets the picture catch up with the last move.
@@ -122,8 +157,8 @@ pub fn Player.corner_in_the_north(self) {
   @tab.click("Call")
 }
 
-// Asks the page for each hint, follows it, and returns what each said. `twin` is a copy of the page's
-// hunt, which tells which cell is marked, and the page has to agree about the move.
+// Asks the page for each hint, follows it, and returns what each said. `twin` is a copy of the
+// page's hunt, which tells which cell is marked, and the page has to agree about the move.
 pub fn Player.follow_hints(self, take twin: Hunt) -> List<Text> {
   var ahead = copy twin, said = List<Text>()
   for advice in following.follow_hints(edit ahead) {
@@ -170,7 +205,7 @@ pub const last_moves_in_sea_60: List<Move> = [
 
 // Leaves a hunt in Sea 60 under way, with three turns taken.
 pub fn partway_through_sea_60() -> Player {
-  player = Player.at(open_tab("/?sea=60&seed=0"), :sea(60))
+  player = Player(:sea(60), seed: 0)
   player.play(first_moves_in_sea_60)
   player
 }
@@ -178,5 +213,5 @@ pub fn partway_through_sea_60() -> Player {
 // Plays the hunt in Sea 60 to its catch. It returns the stars, and the streak if that's shown.
 pub fn finish(player: Player, moves: [Move] = last_moves_in_sea_60) -> (Int, List<Text>) {
   player.play(moves)
-  (player.tab.count(css(".feats .won")), player.reads(".ending .streak"))
+  (player.stars_shown(), streak_at_ending(player.tab))
 }

@@ -1,21 +1,17 @@
 // Picking up a hunt where it was left. stage.tests reads one back from the canvas.
 import test_tabs { BrowserTab, css, open_blank_tab, open_tab, wait }
 import ./helpers {
-  Player, finish, first_moves_in_sea_60, last_moves_in_sea_60, messages, partway_through_sea_60,
-  settle,
+  Player, as_left, expect_hunt, finish, first_moves_in_sea_60, last_moves_in_sea_60, messages,
+  partway_through_sea_60, settle, small_window,
 }
 import ./rules/cell { Cell }
 import ./rules/position { Move }
 
 with test_tabs
 
-fn expect_hunt(tab: BrowserTab, heading: Str, turns: Int) {
-  expect tab.texts(css("h2")) == [heading] and tab.count(css(".breath i.spent")) == turns
-}
-
-fn expect_afresh(tab: BrowserTab, heading: Str) {
-  expect_hunt(tab, heading, 0)
-  expect messages(tab).is_empty() and tab.has_text(css(".news"), "The school hides")
+fn expect_afresh(tab: BrowserTab, heading: Str, par: Int = 9) {
+  expect_hunt(tab, heading, 0, par: par)
+  expect tab.has_text(css(".news"), "The school hides")
 }
 
 fn expect_back_in_sea_60(player: Player) {
@@ -41,11 +37,11 @@ test "a hunt comes back after each reload, with a message that passes" {
 test "a hunt that comes back has its whole replay and its link, and is dropped at its end" {
   set_time_limit(180s)
   partway_through_sea_60().tab.close()
-  tab = open_tab("/")
-  player = Player.at(tab, :sea(60))
+  player = Player.without_link(:sea(60))
+  tab = player.tab
   player.play(last_moves_in_sea_60)
   expect player.reads("hgroup p") == ["You knew just where they were, and caught them in 9 turns."]
-  expect tab.count(css(".feats .won")) == 3 and tab.value("Move") == "10"
+  expect player.stars_shown() == 3 and tab.value("Move") == "10"
   expect tab.stored(:local, key) is none
   settle()
   expect [2, 3].map(n => player.is_gold(Cell(n, 3), Cell(n + 1, 3))) == [false, true]
@@ -71,14 +67,14 @@ test "another link opens afresh, and leaves the kept hunt for a link to it" {
   set_time_limit(180s)
   player = partway_through_sea_60()
   others = [
-    ("sea=60&seed=15", "Sea 60"),
-    ("sea=61", "Sea 61"),
-    ("level=3&seed=0", "Hunt 3 The Drop-off"),
+    ("sea=60&seed=15", "Sea 60", 9),
+    ("sea=61", "Sea 61", 12),
+    ("level=3&seed=0", "Hunt 3 The Drop-off", 11),
   ]
 
-  for (query, heading) in others {
+  for (query, heading, par) in others {
     player.tab.visit("/?{query}")
-    expect_afresh(player.tab, heading)
+    expect_afresh(player.tab, heading, par: par)
   }
 
   // A move that's refused is no move.
@@ -120,34 +116,35 @@ test "a hunt is kept from its first move, which may be a curtain, until another 
 
 test "a hunt that comes back and is lost begins afresh from its link" {
   set_time_limit(180s)
-  player = Player(3, 0)
+  player = Player(:level(3), seed: 0)
   player.play([:call, :call])
   player.tab.reload()
   expect player.news() == "The echo was far. They're in one of 5 cells."
   player.play([:call])
   expect player.reads("h2") == ["The Drop-off Lost to the deep"]
   player.tab.reload()
-  expect_afresh(player.tab, "Hunt 3 The Drop-off")
+  expect_afresh(player.tab, "Hunt 3 The Drop-off", par: 11)
 }
 
 test "the hunt that was last moved in is kept, and open tabs keep their own" {
   set_time_limit(180s)
   first = partway_through_sea_60()
-  second = Player(1, 4)
+  second = Player(:level(1), seed: 4)
   second.play([:call])
   expect_hunt(first.tab, "Sea 60", 3)
-  third = Player.at(open_tab("/"), :level(1))
-  expect_hunt(third.tab, "Hunt 1 The Cove", 1)
+  third = Player.without_link(:level(1))
+  expect_hunt(third.tab, "Hunt 1 The Cove", 1, message: as_left("The Cove"))
 
   first.play([:swim(Cell(2, 5))])
-  for other in [second, third] { expect_hunt(other.tab, "Hunt 1 The Cove", 1) }
-  expect_hunt(open_tab("/"), "Sea 60", 4)
+  expect_hunt(second.tab, "Hunt 1 The Cove", 1)
+  expect_hunt(third.tab, "Hunt 1 The Cove", 1, message: as_left("The Cove"))
+  expect_hunt(open_tab("/"), "Sea 60", 4, message: as_left("Sea 60"))
 }
 
 test "a hunt with a seed that a float can't hold comes back by its link" {
   set_time_limit(180s)
   seed = each(Int.min_value(), 9_007_199_254_740_993, Int.max_value())
-  player = Player(1, seed, width: 700, height: 480)
+  player = Player(:level(1), seed: seed, window: small_window)
   player.play([:call])
   player.tab.reload()
   expect player.turns_taken() == 1
@@ -193,18 +190,17 @@ test "with no room to keep a move, play goes on, and the hunt doesn't come back 
   player.tab.set_storage_full(true)
   player.play(last_moves_in_sea_60[..2])
   expect_hunt(player.tab, "Sea 60", 5)
-  expect messages(player.tab).is_empty()
   expect_afresh(open_tab("/"), "Hunt 1 The Cove")
 
   player.tab.set_storage_full(false)
   player.play(last_moves_in_sea_60[2..3])
-  expect_hunt(open_tab("/"), "Sea 60", 6)
+  expect_hunt(open_tab("/"), "Sea 60", 6, message: as_left("Sea 60"))
 }
 
 test "a hint still costs the third star and the day after a reload, whenever it was asked for" {
   set_time_limit(300s)
   moves_before_hint = each(0, 2, 4)
-  player = Player.at(open_tab("/?sea=60&seed=0"), :sea(60))
+  player = Player(:sea(60), seed: 0)
   player.play(first_moves_in_sea_60[..moves_before_hint])
   player.tab.press("h")
   player.play(first_moves_in_sea_60[moves_before_hint..])
@@ -215,7 +211,7 @@ test "a hint still costs the third star and the day after a reload, whenever it 
 
 test "when the old whale sees no way, that isn't kept as a hint" {
   set_time_limit(120s)
-  player = Player(1, 0)
+  player = Player(:level(1), seed: 0)
   player.play(List.filled(13, Move.call))
   player.tab.click("Hint")
   expect player.news() == "The old whale sees no way from here. Play on, or start over."
@@ -227,8 +223,8 @@ test "when the old whale sees no way, that isn't kept as a hint" {
 test "a hint in another tab neither displaces the kept hunt nor counts against it" {
   set_time_limit(300s)
   first = partway_through_sea_60()
-  behind = Player.at(open_tab("/"), :sea(60))
-  unmoved = Player(1, 4)
+  behind = Player.without_link(:sea(60))
+  unmoved = Player(:level(1), seed: 4)
   first.play(last_moves_in_sea_60[..1])
   for other in [behind, unmoved] { other.tab.press("h") }
   expect behind.news() == first.news() and unmoved.news().starts_with("The old whale would")
@@ -240,9 +236,9 @@ test "a hint in another tab neither displaces the kept hunt nor counts against i
 
 test "a hint doesn't keep again a hunt that another tab has ended" {
   set_time_limit(180s)
-  first = Player(3, 0)
+  first = Player(:level(3), seed: 0)
   first.play([:call, :call])
-  second = Player.at(open_tab("/"), :level(3))
+  second = Player.without_link(:level(3))
   first.play([:call])
   second.tab.press("h")
   expect messages(second.tab) == ["That hunt went on elsewhere, so here's a new one."]
@@ -260,8 +256,7 @@ test "with no room to keep a hint, the hunt doesn't come back without it" {
 
 test "the message covers no button" {
   set_time_limit(180s)
-  (width, height) = each((1280, 800), (375, 700), (700, 380))
-  player = Player(9, 0, width: width, height: height)
+  player = Player(:level(9), seed: 0, window: each((1280, 800), (375, 700), (700, 380)))
   player.play([:call])
   player.tab.reload()
   wait(1s)

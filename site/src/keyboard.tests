@@ -1,14 +1,14 @@
 import json
 import test_tabs { css }
 import ./bookmark { Bookmark }
-import ./helpers { Player }
+import ./helpers { Player, small_window }
 import ./rules/cell { Cell }
 import ./rules/position { Move }
 
 with test_tabs
 
 test "a whole hunt can be played by keys, and its replay stepped through" {
-  player = Player(1, 1)
+  player = Player(:level(1), seed: 1)
   for key in ["c", "up", "enter", "c", "s", "l", "up", "right", "right", "right", "space"] {
     player.tab.press(key)
   }
@@ -25,16 +25,16 @@ fn moves_by(player: Player, keys: [Str]) -> List<Move> {
 }
 
 test "Down zigzags south" {
-  expect moves_by(Player(1, 1), ["down", "down", "enter"]) == [:swim(Cell(-1, 4))]
+  expect moves_by(Player(:level(1), seed: 1), ["down", "down", "enter"]) == [:swim(Cell(-1, 4))]
 }
 
 test "the aim stops at rock" {
   keys = ["b", "right", "right", "right", "right", "enter"]
-  expect moves_by(Player(4, 0), keys) == [:blow(Cell(0, 3))]
+  expect moves_by(Player(:level(4), seed: 0), keys) == [:blow(Cell(0, 3))]
 }
 
 test "holding the key down makes only one call" {
-  player = Player(1, 1)
+  player = Player(:level(1), seed: 1)
   player.tab.key_down("c")
   player.tab.key_repeat("c")
   player.tab.key_up("c")
@@ -42,7 +42,7 @@ test "holding the key down makes only one call" {
 }
 
 test "holding H asks for only one hint" {
-  player = Player(1, 1)
+  player = Player(:level(1), seed: 1)
   player.tab.key_down("h")
 
   // Another hint would put this preview away.
@@ -67,13 +67,13 @@ fn acts_again_when_held(player: Player, key: Str) -> Bool {
 
 test "of all the keys, only the arrows go on acting while they're held" {
   set_time_limit(180s)
-  player = Player(3, 7, width: 700, height: 480)
+  player = Player(:level(3), seed: 7, window: small_window)
   keys = commands.map(command => Text(command.keys)) + ["enter", "space"]
   expect keys.filter(key => acts_again_when_held(player, key)) == ["up", "down", "left", "right"]
 }
 
 test "after a click on Call, an arrow and Enter swim and don't call again" {
-  player = Player(1, 1)
+  player = Player(:level(1), seed: 1)
   player.tab.click("Call")
   player.tab.press("right")
   player.tab.press("enter")
@@ -81,7 +81,7 @@ test "after a click on Call, an arrow and Enter swim and don't call again" {
 }
 
 test "there are keys for the curtain and the hint" {
-  player = Player(1, 1)
+  player = Player(:level(1), seed: 1)
   player.tab.press("b")
   expect player.tool() == "Curtain ×0"
   player.tab.press("h")
@@ -89,7 +89,7 @@ test "there are keys for the curtain and the hint" {
 }
 
 test "keys do nothing behind the rules, and work again once they're closed" {
-  player = Player(1, 1)
+  player = Player(:level(1), seed: 1)
   player.tab.click("Rules")
   expect player.reads("dialog h2") == ["How to hunt"]
   player.tab.press("c")

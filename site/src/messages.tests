@@ -1,6 +1,6 @@
 // A message goes with the hunt that it's about.
 import test_tabs { BrowserTab, css, wait }
-import ./helpers { Player, messages }
+import ./helpers { Player, messages, small_window }
 import ./rules/cell { Cell }
 
 with test_tabs
@@ -17,14 +17,14 @@ RefusingCopier is Copier {
 }
 
 fn lost_in_the_drop_off() -> BrowserTab {
-  player = Player(3, 0, width: 700, height: 480)
+  player = Player(:level(3), seed: 0, window: small_window)
   player.play([:call, :call, :call])
   player.tab
 }
 
 test "starting over closes the message that the hunt is as it was left" {
   set_time_limit(120s)
-  player = Player(5, 0)
+  player = Player(:level(5), seed: 0)
   player.play([:blow(Cell(5, 2))])
   player.tab.reload()
   expect messages(player.tab) == ["Your hunt in The Narrows is as you left it."]
@@ -74,7 +74,7 @@ test "however a hunt is started, no message about the last is left, or comes lat
   )
 
   // One message is passing, one is lasting, and a third is waiting for the clipboard.
-  player = Player(1, 1, width: 700, height: 480)
+  player = Player(:level(1), seed: 1, window: small_window)
   tab = player.tab
   player.corner_in_the_north()
   tab.reload()

@@ -1,24 +1,16 @@
 // Several pages that have the same hunt. Each test begins on 1 March 2027, the day of Sea 60.
 import random
-import test_tabs { css, open_blank_tab, open_tab, wait }
+import test_tabs { open_blank_tab, wait }
 import ./helpers {
-  Player, finish, first_moves_in_sea_60, last_moves_in_sea_60, messages, partway_through_sea_60,
+  Player, as_left, expect_hunt, finish, first_moves_in_sea_60, last_moves_in_sea_60, messages,
+  partway_through_sea_60, small_window,
 }
 import ./rules/cell { Cell }
 import ./rules/position { Move }
 
 with test_tabs
 
-const as_left = "Your hunt in Sea 60 is as you left it."
 const went_on = "That hunt went on elsewhere, so here's a new one."
-
-fn pick_up_sea_60() -> Player { Player.at(open_tab("/"), :sea(60)) }
-
-fn expect_page(player: Player, heading: Str, turns: Int, message: Text?) {
-  expect player.reads("h2") == [heading]
-  expect player.reads(".breath span")[1] == "{turns} taken, par 9"
-  expect messages(player.tab) == if message is some(text) { [text] } else { List<Text>() }
-}
 
 test "Back shows the moves that were made since" {
   set_time_limit(300s)
@@ -26,7 +18,7 @@ test "Back shows the moves that were made since" {
   player.tab.visit("/?sea=60")
   player.play(last_moves_in_sea_60[..3])
   player.tab.back()
-  expect_page(player, "Sea 60", 6, as_left)
+  expect_hunt(player.tab, "Sea 60", 6, message: as_left("Sea 60"))
   expect finish(player, moves: last_moves_in_sea_60[3..]) == (3, ["Streak: 1"])
   expect player.tab.value("Move") == "10"
 }
@@ -34,20 +26,20 @@ test "Back shows the moves that were made since" {
 test "a hint in one tab counts in the other" {
   set_time_limit(300s)
   first = partway_through_sea_60()
-  second = pick_up_sea_60()
+  second = Player.without_link(:sea(60))
   first.tab.click("Hint")
   second.play(last_moves_in_sea_60[..1])
   expect second.turns_taken() == 4
   first.tab.reload()
-  expect_page(first, "Sea 60", 4, as_left)
+  expect_hunt(first.tab, "Sea 60", 4, message: as_left("Sea 60"))
   expect finish(each(first, second), moves: last_moves_in_sea_60[1..]) == (2, [])
 }
 
 test "a hint counts in the other tab even when their hunt isn't the kept one" {
   set_time_limit(300s)
   first = partway_through_sea_60()
-  second = pick_up_sea_60()
-  elsewhere = Player(1, 4)
+  second = Player.without_link(:sea(60))
+  elsewhere = Player(:level(1), seed: 4)
   elsewhere.play([:call])
   first.tab.click("Hint")
   elsewhere.tab.reload()
@@ -59,14 +51,14 @@ test "a tab that's behind catches up when it's shown, or else in place of a hint
   set_time_limit(300s)
   is_hidden = each(false, true)
   first = partway_through_sea_60()
-  second = pick_up_sea_60()
+  second = Player.without_link(:sea(60))
   second.tab.click("Lunge")
   if is_hidden { second.tab.hide() }
   first.play(last_moves_in_sea_60[..3])
   expect second.turns_taken() == 3
 
   if is_hidden { second.tab.show() } else { second.tab.click("Hint") }
-  expect_page(second, "Sea 60", 6, as_left)
+  expect_hunt(second.tab, "Sea 60", 6, message: as_left("Sea 60"))
   expect second.news() == first.news() and second.tool() == "Swim"
   expect finish(second, moves: last_moves_in_sea_60[3..]) == (3, ["Streak: 1"])
 }
@@ -75,7 +67,7 @@ test "a move in a hunt that has ended elsewhere deals a new one, and leaves the 
   set_time_limit(300s)
   goes_on = each(false, true)
   first = partway_through_sea_60()
-  second = pick_up_sea_60()
+  second = Player.without_link(:sea(60))
   first.play(last_moves_in_sea_60)
   if goes_on {
     first.tab.visit("/?level=1&seed=4")
@@ -83,26 +75,26 @@ test "a move in a hunt that has ended elsewhere deals a new one, and leaves the 
   }
 
   second.play([:swim(Cell(2, 5))])
-  expect_page(second, "Sea 60", 0, went_on)
-  third = Player.at(open_tab("/"), :level(1))
+  expect_hunt(second.tab, "Sea 60", 0, message: went_on)
+  third = Player.without_link(:level(1))
   if goes_on {
-    expect_page(third, "Hunt 1 The Cove", 1, "Your hunt in The Cove is as you left it.")
+    expect_hunt(third.tab, "Hunt 1 The Cove", 1, message: as_left("The Cove"))
   } else {
     expect first.reads("h2") == ["Sea 60 A mouthful of herring"]
-    expect_page(third, "Hunt 1 The Cove", 0, none)
+    expect_hunt(third.tab, "Hunt 1 The Cove", 0)
   }
 }
 
 test "two tabs that were dealt the same link have different hunts" {
   set_time_limit(300s)
-  first = Player.at(open_tab("/?sea=60&seed=0"), :sea(60))
-  second = Player.at(open_tab("/?sea=60&seed=0"), :sea(60))
+  first = Player(:sea(60), seed: 0)
+  second = Player(:sea(60), seed: 0)
   first.tab.click("Hint")
   first.play(first_moves_in_sea_60[..1])
   expect finish(second, moves: first_moves_in_sea_60 + last_moves_in_sea_60) == (3, ["Streak: 1"])
-  expect_page(first, "Sea 60", 1, none)
+  expect_hunt(first.tab, "Sea 60", 1)
   first.play(first_moves_in_sea_60[1..2])
-  expect_page(first, "Sea 60", 2, none)
+  expect_hunt(first.tab, "Sea 60", 2)
 }
 
 test "Back to a hunt that has since ended deals a new one, and leaves its link behind" {
@@ -111,43 +103,43 @@ test "Back to a hunt that has since ended deals a new one, and leaves its link b
   player.tab.visit("/?sea=60")
   player.play(last_moves_in_sea_60)
   player.tab.back()
-  expect_page(player, "Sea 60", 0, went_on)
+  expect_hunt(player.tab, "Sea 60", 0, message: went_on)
   expect player.tab.address() == "/" and player.tab.stored(:local, "herring-hunt") is none
 }
 
 test "a move that a page would refuse catches it up too" {
   set_time_limit(300s)
   first = partway_through_sea_60()
-  second = pick_up_sea_60()
+  second = Player.without_link(:sea(60))
   first.play(last_moves_in_sea_60[..1])
   second.pick(Cell(2, 7))
-  expect_page(second, "Sea 60", 4, as_left)
+  expect_hunt(second.tab, "Sea 60", 4, message: as_left("Sea 60"))
   expect second.news() == first.news()
 }
 
 test "a finger's first tap is only a preview, and its second catches the page up" {
   set_time_limit(300s)
   first = partway_through_sea_60()
-  second = pick_up_sea_60()
+  second = Player.without_link(:sea(60))
   second.tab.click("Dismiss")
   first.play(last_moves_in_sea_60[..3])
   second.tap(Cell(2, 5))
   expect second.news() == "This is only a preview. Tap the same cell again to do it."
-  expect_page(second, "Sea 60", 3, none)
+  expect_hunt(second.tab, "Sea 60", 3)
   second.tap(Cell(2, 5))
-  expect_page(second, "Sea 60", 6, as_left)
+  expect_hunt(second.tab, "Sea 60", 6, message: as_left("Sea 60"))
 }
 
 test "a tab that catches up a day later still wins the day that its hunt was begun on" {
   set_time_limit(300s)
   first = partway_through_sea_60()
-  second = pick_up_sea_60()
+  second = Player.without_link(:sea(60))
   first.play(last_moves_in_sea_60[..3])
   first.tab.close()
   second.tab.hide()
   wait(24h)
   second.tab.show()
-  expect_page(second, "Sea 60", 6, as_left)
+  expect_hunt(second.tab, "Sea 60", 6, message: as_left("Sea 60"))
   expect finish(second, moves: last_moves_in_sea_60[3..]) == (3, ["Streak: 1"])
 
   // 1 March is day 20878.
@@ -159,15 +151,15 @@ test "a hunt that was kept before hunts had ids is one hunt in the pages that pi
   tab = open_blank_tab()
   tab.store(:local, "herring-hunt", kept_without_id)
   tab.visit("/")
-  (first, second) = (Player.at(tab, :sea(60)), pick_up_sea_60())
-  expect_page(first, "Sea 60", 3, as_left)
+  (first, second) = (Player.at(tab, :sea(60)), Player.without_link(:sea(60)))
+  expect_hunt(first.tab, "Sea 60", 3, message: as_left("Sea 60"))
 
   // The hint can't be passed on by the kept hunt, which this replaces.
-  Player(1, 4).play([:call])
+  Player(:level(1), seed: 4).play([:call])
   first.tab.click("Hint")
   expect finish(second) == (2, [])
   first.play([:call])
-  expect_page(first, "Sea 60", 0, went_on)
+  expect_hunt(first.tab, "Sea 60", 0, message: went_on)
 }
 
 const kept_without_id = `{"deal":{"ground":{"sea":60},"seed":0},"moves":[`
@@ -176,9 +168,9 @@ const kept_without_id = `{"deal":{"ground":{"sea":60},"seed":0},"moves":[`
 
 test "a page catches up with a hunt that 49 others have followed" {
   set_time_limit(300s)
-  first = Player(1, 4, width: 700, height: 480)
+  first = Player(:level(1), seed: 4, window: small_window)
   first.play([:call])
-  second = Player.at(open_tab("/"), :level(1))
+  second = Player.without_link(:level(1))
   second.tab.hide()
   first.play([:call])
   for _ in 0..49 {
@@ -187,12 +179,12 @@ test "a page catches up with a hunt that 49 others have followed" {
   }
 
   second.tab.show()
-  expect_page(second, "Hunt 1 The Cove", 0, went_on)
+  expect_hunt(second.tab, "Hunt 1 The Cove", 0, message: went_on)
 }
 
 test "damage to the recent hunts never stops play" {
   set_time_limit(300s)
-  player = Player(1, 4, width: 700, height: 480)
+  player = Player(:level(1), seed: 4, window: small_window)
   player.play([:call])
   good = player.tab.stored(:local, "herring-recent") else panic("nothing is saved")
   (damaged, turns) = each(
@@ -310,7 +302,7 @@ fn random_step(edit rng: random.Rng) -> Step {
 test "whatever is done in three pages, none undoes another's move or hint, or its ending" {
   set_time_limit(600s)
   var rng = random.new(each(10..14)), model = Model {}
-  players = List.filled_by(3, _ => Player(1, 1, width: 700, height: 480))
+  players = List.filled_by(3, _ => Player(:level(1), seed: 1, window: small_window))
   for page in 0..3 { model.deal(page, 1) }
 
   // They begin by sharing a hunt.
@@ -322,7 +314,7 @@ test "whatever is done in three pages, none undoes another's move or hint, or it
     take_step(players[page], step, model.pages[page].moves)
     if model.follow(page, step) is some(message) { expect messages(players[page].tab) == [message] }
     for index, player in players {
-      expect (player.turns_taken(), player.tab.count(css(".feats .won"))) == model.figures(index)
+      expect (player.turns_taken(), player.stars_shown()) == model.figures(index)
     }
   }
 }

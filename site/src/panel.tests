@@ -2,7 +2,7 @@
 import random
 import test_tabs { css }
 import ./deal { Deal }
-import ./helpers { Player, settle }
+import ./helpers { Player, settle, small_window }
 import ./rules/cell { Cell }
 import ./rules/hunt { Hunt }
 import ./rules/position { Move }
@@ -11,7 +11,8 @@ import ./rules/random_play { random_move }
 with test_tabs
 
 test "each echo's count is labeled with its range" {
-  expect Player(1, 1).reads(".forecast small") == ["0–2 steps", "3–4 steps", "5+ steps"]
+  expect Player(:level(1), seed: 1).reads(".forecast small")
+    == ["0–2 steps", "3–4 steps", "5+ steps"]
 }
 
 fn instructions_for(player: Player, tool: Str) -> Text {
@@ -21,7 +22,7 @@ fn instructions_for(player: Player, tool: Str) -> Text {
 
 test "the line under the tools says how to use each, or why it can't be used" {
   set_time_limit(120s)
-  player = Player(1, 1)
+  player = Player(:level(1), seed: 1)
   expect instructions_for(player, "Swim")
     == "Pick a cell up to two steps away. It takes a turn, but doesn't startle them."
   expect instructions_for(player, "Curtain ×0") == "Your bubbles are spent."
@@ -31,7 +32,7 @@ test "the line under the tools says how to use each, or why it can't be used" {
   player.play([:call, :swim(Cell(1, 1)), :call])
   expect player.reads(".tools p")
     == ["Pick a ringed cell within two steps. You get only one lunge."]
-  expect instructions_for(Player(3, 7), "Curtain ×3")
+  expect instructions_for(Player(:level(3), seed: 7), "Curtain ×3")
     == "Pick a cell to wall off its far side for 3 turns. Blowing a curtain takes no turn."
 }
 
@@ -43,7 +44,7 @@ fn is_warning_red(player: Player) -> Bool {
 }
 
 test "while a curtain is previewed, the warning counts the call after it" {
-  player = Player(7, 19)
+  player = Player(:level(7), seed: 19)
   player.play([:call, :swim(Cell(0, 4)), :blow(Cell(4, 0))])
   expect warning(player) == "3 cells would flee into the deep."
   player.hover(Cell(2, 6))
@@ -54,7 +55,7 @@ test "while a curtain is previewed, the warning counts the call after it" {
 
 test "a preview changes the warning, but not the Call button's red" {
   set_time_limit(120s)
-  player = Player(3, 1)
+  player = Player(:level(3), seed: 1)
   player.play([:call, :swim(Cell(1, 2))])
   player.tab.click("Curtain ×3")
   player.tap(Cell(5, 2))
@@ -71,7 +72,7 @@ test "a preview changes the warning, but not the Call button's red" {
 }
 
 test "the keys preview the warning too" {
-  player = Player(7, 0)
+  player = Player(:level(7), seed: 0)
   for key in ["b", "right"] { player.tab.press(key) }
   expect warning(player) == "After this move, 1 cell would flee into the deep."
 }
@@ -79,7 +80,7 @@ test "the keys preview the warning too" {
 const last_breath = "This is your last breath. Only a lunge can catch them."
 
 test "good news is calm, and a real warning is red" {
-  player = Player(5, 0)
+  player = Player(:level(5), seed: 0)
   player.play([:call])
   player.hover(Cell(2, 1))
   expect warning(player) == "After this move, a call would be safe." and not is_warning_red(player)
@@ -89,7 +90,7 @@ test "good news is calm, and a real warning is red" {
 
 test "on the last breath, the warning says so whatever is previewed, and a swim is still allowed" {
   set_time_limit(120s)
-  player = Player(5, 0)
+  player = Player(:level(5), seed: 0)
   player.play([:call])
   for _ in 0..6 { player.play([:swim(Cell(4, 2)), :swim(Cell(3, 2))]) }
   player.tab.hover("Call")
@@ -106,7 +107,7 @@ test "on the last breath, the warning says so whatever is previewed, and a swim 
 
 test "with two turns left, a curtain's preview can promise a safe call, but a swim's can't" {
   set_time_limit(120s)
-  player = Player(5, 0)
+  player = Player(:level(5), seed: 0)
   player.play([:call])
   for _ in 0..4 { player.play([:swim(Cell(4, 2)), :swim(Cell(3, 2))]) }
   player.play([:swim(Cell(4, 2)), :swim(Cell(4, 1)), :swim(Cell(3, 2))])
@@ -121,7 +122,7 @@ test "with two turns left, a curtain's preview can promise a safe call, but a sw
 
 test "a double click on Call stops short of the last breath" {
   set_time_limit(120s)
-  player = Player(1, 0)
+  player = Player(:level(1), seed: 0)
   player.play(List.filled(12, Move.call))
   expect not is_call_red(player) and warning(player) == ""
   player.tab.double_click("Call")
@@ -163,7 +164,7 @@ test "on random hunts, the warning counts the red arrows, with a preview and wit
   level = each(3, 5, 7, 9)
   var rng = random.new(level)
   deal = Deal { ground: :level(level), seed: rng.below(100) }
-  player = Player(level, deal.seed)
+  player = Player(:level(level), seed: deal.seed)
 
   // A second copy of the hunt tells which moves are allowed, and wouldn't end it.
   var hunt = deal.begin()
@@ -196,7 +197,7 @@ test "all through random hunts, a swim or a call that could end one is warned of
   set_time_limit(300s)
   level = each(2, 5, 7)
   var rng = random.new(level)
-  player = Player(level, 0, width: 700, height: 480)
+  player = Player(:level(level), seed: 0, window: small_window)
 
   // There's a hunt for each school that the player might be after, and the first is the page's.
   var hunts =

@@ -2,7 +2,7 @@
 // Drop-off, the whale begins at (-1,2), and the cells four steps east of it are (3,0), (3,1),
 // (3,2), (2,3) and (1,4).
 import test_tabs { wait }
-import ./helpers { Player, settle }
+import ./helpers { Player, partway_through_sea_60, settle }
 import ./picture/layout { border_between, center_of }
 import ./rules/call { Echo }
 import ./rules/curtain { Curtain }
@@ -74,7 +74,7 @@ fn countdowns(player: Player) -> List<(Cell, Int?)> {
 
 test "a curtain counts down from three, by calls and swims alike, and then it's gone" {
   set_time_limit(180s)
-  player = Player(3, 7)
+  player = Player(:level(3), seed: 7)
   player.play([:blow(Cell(3, 2))])
   expect countdowns(player) == [(Cell(3, 0), 3)]
   player.play([:call])
@@ -87,7 +87,7 @@ test "a curtain counts down from three, by calls and swims alike, and then it's 
 
 test "a new curtain doesn't hide the countdown of one that's about to burst" {
   set_time_limit(180s)
-  player = Player(3, 7)
+  player = Player(:level(3), seed: 7)
   player.play([:blow(Cell(3, 2)), :call, :call])
 
   // This one covers all of the first but the part behind (1,4). A preview shows the same.
@@ -100,7 +100,7 @@ test "a new curtain doesn't hide the countdown of one that's about to burst" {
 
 test "an older curtain's countdown is on the part that will open, and not on a stub against rock" {
   set_time_limit(180s)
-  player = Player(4, 7)
+  player = Player(:level(4), seed: 7)
 
   // Here the 3 falls between two whole pixels, which would blur the gaps that it's read by.
   player.tab.resize(1280, 800, pixel_ratio: 2.0)
@@ -112,7 +112,7 @@ test "an older curtain's countdown is on the part that will open, and not on a s
 
 // Opens a level at two pixels to one, where no digit is blurred.
 fn sharp_player(level: Int) -> Player {
-  player = Player(level, 0)
+  player = Player(:level(level), seed: 0)
   player.tab.resize(1280, 800, pixel_ratio: 2.0)
   player
 }
@@ -171,7 +171,7 @@ test "each piece of a curtain that rock has cut wears its number, and so does it
 
 test "bubbles are painted on just the borders that a curtain closes" {
   set_time_limit(180s)
-  player = Player(3, 7)
+  player = Player(:level(3), seed: 7)
   player.play([:blow(Cell(2, 2))])
   expect bubbling_borders(player) == [
     (Cell(2, 0), Cell(3, -1)), (Cell(2, 0), Cell(3, 0)), (Cell(3, 0), Cell(2, 1)),
@@ -188,7 +188,7 @@ fn curtains_and_cloud(player: Player, whale: Cell) -> (List<(Cell, Int?)>, List<
 
 test "the replay shows each step's curtains and cloud as they were when it was played" {
   set_time_limit(300s)
-  player = Player(3, 7)
+  player = Player(:level(3), seed: 7)
   whale = Cell(0, 2)
   var seen = List<(List<(Cell, Int?)>, List<Cell>)>()
   for move in [Move.swim(whale), :blow(Cell(3, 2)), :call] {
@@ -214,7 +214,7 @@ fn cells_with_whale(player: Player) -> List<Cell> {
 
 test "the whale is drawn in just its own cell, as it's played and in the replay" {
   set_time_limit(180s)
-  player = Player(1, 4)
+  player = Player(:level(1), seed: 4)
   route = [Cell(0, 2), Cell(-1, 3), Cell(0, 1), Cell(1, 2)]
   for step, cell in route {
     if step > 0 { player.play([:swim(cell)]) }
@@ -249,7 +249,7 @@ fn word_over_whale(player: Player) -> (Set<Echo>, Int) {
 
 // The word after the Drop-off's first call.
 fn word_after_call(seed: Int) -> (Set<Echo>, Int) {
-  player = Player(3, seed)
+  player = Player(:level(3), seed: seed)
   player.tab.set_frame_rate(4)
   player.play([:call])
   wait(1s)
@@ -267,7 +267,7 @@ test "the word that floats up from a call has its echo's color and length" {
 
 test "a hunt that comes back has its whale, its cloud and its curtain's countdown" {
   set_time_limit(300s)
-  player = helpers.partway_through_sea_60()
+  player = partway_through_sea_60()
   player.tab.resize(1280, 800, pixel_ratio: 2.0)
   cloud = [Cell(3, 3), Cell(4, 3), Cell(1, 4), Cell(-1, 6), Cell(-2, 7), Cell(-2, 8)]
   numbers = numbered_borders(player)
@@ -285,7 +285,7 @@ test "a hunt that comes back has its whale, its cloud and its curtain's countdow
 
 test "a hunt that comes back doesn't show its last call again" {
   set_time_limit(120s)
-  player = Player(3, 7)
+  player = Player(:level(3), seed: 7)
   player.tab.set_frame_rate(4)
   player.play([:call])
   wait(1s)

@@ -1,24 +1,15 @@
 // Days and streaks, as the page shows them. Each test begins just after 09:00 UTC on 1 March 2027,
 // which is the day of Sea 60.
 import clock { FakeClock }
-import test_tabs { BrowserTab, css, open_blank_tab, wait }
+import test_tabs { BrowserTab, css, wait }
 import time
-import ./helpers { Player }
+import ./helpers {
+  Player, blank_tab, first_moves_in_sea_60, last_moves_in_sea_60, small_window, streak_at_ending,
+}
 import ./rules/listing { SeaNumber }
 import ./rules/seas { numbered_sea }
 
 with test_tabs
-
-fn small_tab() -> BrowserTab {
-  tab = open_blank_tab()
-  tab.resize(700, 480)
-  tab
-}
-
-fn open_sea(tab: BrowserTab, number: SeaNumber) -> Player {
-  tab.visit("/?sea={number}")
-  Player.at(tab, :sea(number))
-}
 
 // A hidden tab draws no frames, so a long wait is quick.
 fn leave_for(tab: BrowserTab, span: Duration) {
@@ -47,15 +38,13 @@ fn open_todays_sea(tab: BrowserTab, number: SeaNumber) -> Player {
   Player.at(tab, :sea(number))
 }
 
-fn streak_at_ending(tab: BrowserTab) -> List<Text> { tab.texts(css(".ending .streak")) }
-
 test "only a hunt that wins its day shows the streak at its end" {
   set_time_limit(300s)
-  tab = small_tab()
-  open_sea(tab, 61).catch_unaided(:sea(61))
+  tab = blank_tab(small_window)
+  Player.visiting(tab, :sea(61)).catch_unaided(:sea(61))
   expect streak_at_ending(tab).is_empty()
 
-  player = open_sea(tab, 60)
+  player = Player.visiting(tab, :sea(60))
   tab.click("Hint")
   player.catch_unaided(:sea(60))
   expect streak_at_ending(tab).is_empty()
@@ -74,8 +63,8 @@ test "only a hunt that wins its day shows the streak at its end" {
 
 test "a hunt in tomorrow's sea doesn't win tomorrow by lasting until then" {
   set_time_limit(120s)
-  tab = small_tab()
-  player = open_sea(tab, 61)
+  tab = blank_tab(small_window)
+  player = Player.visiting(tab, :sea(61))
   leave_for(tab, 16h)
   player.catch_unaided(:sea(61))
   expect streak_at_ending(tab).is_empty()
@@ -83,9 +72,9 @@ test "a hunt in tomorrow's sea doesn't win tomorrow by lasting until then" {
 
 test "two tabs that are open at once add to the same record" {
   set_time_limit(300s)
-  first = open_sea(small_tab(), 60)
+  first = Player(:sea(60), window: small_window)
   leave_for(first.tab, 24h)
-  second = open_sea(small_tab(), 61)
+  second = Player(:sea(61), window: small_window)
   second.catch_unaided(:sea(61))
   expect streak_at_ending(second.tab) == ["Streak: 1"]
   first.catch_unaided(:sea(60))
@@ -95,7 +84,7 @@ test "two tabs that are open at once add to the same record" {
 
 test "today goes by the player's own time zone" {
   (zone, number) = each(("Europe/London", 60), ("Pacific/Honolulu", 59))
-  tab = small_tab()
+  tab = blank_tab(small_window)
   tab.set_time_zone(zone)
   tab.visit("/")
   expect offer(tab) == ("Sea {number}", 0, "Streak: 0")
@@ -104,7 +93,7 @@ test "today goes by the player's own time zone" {
 
 // This is noon on 1 January 2028.
 test "the numbers run on past the first year" with Clock = FakeClock { ms: 1_830_340_800_000 } {
-  tab = small_tab()
+  tab = blank_tab(small_window)
   tab.set_time_zone("Europe/London")
   tab.visit("/")
   _ = open_todays_sea(tab, 366)
@@ -112,14 +101,14 @@ test "the numbers run on past the first year" with Clock = FakeClock { ms: 1_830
 
 // This is noon on 31 December 2026.
 test "the day before Sea 1 is Sea 9999" with Clock = FakeClock { ms: 1_798_718_400_000 } {
-  tab = small_tab()
+  tab = blank_tab(small_window)
   tab.set_time_zone("Europe/London")
   tab.visit("/")
   _ = open_todays_sea(tab, 9999)
 }
 
 test "Hunts draws today's map, and turns to the next at the player's own midnight" {
-  tab = small_tab()
+  tab = blank_tab(small_window)
   tab.set_time_zone("Pacific/Honolulu")
   tab.visit("/")
   tab.set_frame_rate(1)
@@ -134,7 +123,7 @@ test "Hunts draws today's map, and turns to the next at the player's own midnigh
 }
 
 test "Any sea picks one at random" {
-  tab = small_tab()
+  tab = blank_tab(small_window)
   tab.visit("/")
   var headings = Set<Text>()
   for _ in 0..4 {
@@ -148,8 +137,8 @@ test "Any sea picks one at random" {
 
 test "a streak grows by one a day, lasts through the next, and then is lost" {
   set_time_limit(300s)
-  tab = small_tab()
-  player = open_sea(tab, 60)
+  tab = blank_tab(small_window)
+  player = Player.visiting(tab, :sea(60))
   while not tab.is_visible("Hunt again") { tab.press("c") }
   expect streak_at_ending(tab).is_empty() and offer(tab) == ("Sea 60", 0, "Streak: 0")
   tab.click("Hunt again")
@@ -173,11 +162,11 @@ test "a streak grows by one a day, lasts through the next, and then is lost" {
 
 test "stars won early don't win the day, and a hunt that passes midnight does" {
   set_time_limit(300s)
-  tab = small_tab()
-  hinted = open_sea(tab, 60)
+  tab = blank_tab(small_window)
+  hinted = Player.visiting(tab, :sea(60))
   tab.click("Hint")
   hinted.catch_unaided(:sea(60))
-  open_sea(tab, 61).catch_unaided(:sea(61))
+  Player.visiting(tab, :sea(61)).catch_unaided(:sea(61))
   expect offer(tab) == ("Sea 60", 2, "Streak: 0")
 
   leave_until(tab, "2027-03-02T23:59:00Z")
@@ -195,15 +184,14 @@ test "a hunt that comes back after midnight can win only the day that it was beg
     with Clock = FakeClock { ms: 1_803_816_000_000 } {
   set_time_limit(300s)
   (begun_at, streak) = each(("2027-02-28T23:00:00Z", 0), ("2027-03-01T23:00:00Z", 1))
-  tab = small_tab()
+  tab = blank_tab(small_window)
   tab.visit("/")
   leave_until(tab, begun_at)
-  tab.visit("/?sea=60&seed=0")
-  player = Player.at(tab, :sea(60))
-  player.play(helpers.first_moves_in_sea_60)
+  player = Player.visiting(tab, :sea(60), seed: 0)
+  player.play(first_moves_in_sea_60)
   leave_for(tab, 2h)
   tab.reload()
-  player.play(helpers.last_moves_in_sea_60)
-  expect tab.count(css(".feats .won")) == 3
+  player.play(last_moves_in_sea_60)
+  expect player.stars_shown() == 3
   expect streak_at_ending(tab).size == streak and offer(tab).2 == "Streak: {streak}"
 }

@@ -1,5 +1,8 @@
 import test_tabs { css, open_blank_tab }
-import ../helpers { Player, first_moves_in_sea_60, last_moves_in_sea_60, messages }
+import ../helpers {
+  Player, blank_tab, first_moves_in_sea_60, last_moves_in_sea_60, messages, small_window,
+  streak_at_ending,
+}
 import ../rules/cell { Cell }
 
 with test_tabs
@@ -9,17 +12,15 @@ fn win_for_sure(player: Player) {
   player.pick(Cell(3, 0))
 }
 
-fn stars_shown(player: Player) -> Int { player.tab.count(css(".feats .won")) }
-
 test "a level keeps its best stars, and the next visit opens the first level that has none" {
-  player = Player(1, 1)
+  player = Player(:level(1), seed: 1)
   win_for_sure(player)
   expect player.reads("hgroup p") == ["You knew just where they were, and caught them in 4 turns."]
-  expect stars_shown(player) == 3
+  expect player.stars_shown() == 3
 
   player.tab.visit("/?level=1&seed=4")
   player.chase_east()
-  expect stars_shown(player) == 1
+  expect player.stars_shown() == 1
 
   player.tab.visit("/")
   expect player.reads("h2") == ["Hunt 2 First Bubbles"]
@@ -29,23 +30,23 @@ test "a level keeps its best stars, and the next visit opens the first level tha
 }
 
 test "a hint costs the third star" {
-  player = Player(1, 1)
+  player = Player(:level(1), seed: 1)
   player.tab.click("Hint")
   win_for_sure(player)
-  expect stars_shown(player) == 2
+  expect player.stars_shown() == 2
 }
 
 test "the third star is won on par, and lost one turn over it" {
   (wasted, stars) = each((5, 3), (6, 2))
-  player = Player(1, 1)
+  player = Player(:level(1), seed: 1)
   player.corner_in_the_north()
   for _ in 0..wasted { player.tab.click("Call") }
   player.pick(Cell(3, 0))
-  expect stars_shown(player) == stars
+  expect player.stars_shown() == stars
 }
 
 test "a win leads to the next level, and the chart to any" {
-  player = Player(1, 1)
+  player = Player(:level(1), seed: 1)
   win_for_sure(player)
   player.tab.click("Next hunt")
   expect player.reads("h2") == ["Hunt 2 First Bubbles"] and player.tab.address() == "/"
@@ -56,7 +57,7 @@ test "a win leads to the next level, and the chart to any" {
 }
 
 test "closing the chart leaves the hunt as it was" {
-  player = Player(1, 1)
+  player = Player(:level(1), seed: 1)
   player.tab.click("Call")
   player.tab.click("Hunts")
   player.tab.press("escape")
@@ -64,14 +65,14 @@ test "closing the chart leaves the hunt as it was" {
 }
 
 test "a challenge links to the same school" {
-  player = Player(1, 12)
+  player = Player(:level(1), seed: 12)
   win_for_sure(player)
   player.tab.click("Challenge a friend to this school")
   expect player.tab.copied() is some(link) and link.ends_with("/?level=1&seed=12")
 }
 
 test "saved stars that can't be read count as none" {
-  player = Player(1, 1)
+  player = Player(:level(1), seed: 1)
   player.tab.store(:local, "herring-progress", `{"best_by_name":{"The Cove":7}}`)
   player.tab.visit("/")
   expect player.reads("h2") == ["Hunt 1 The Cove"]
@@ -88,14 +89,13 @@ test "a bad item in the saved seas costs no other star or day" {
 
   tab = open_blank_tab()
   tab.store(:local, "herring-seas", saved_text)
-  tab.visit("/?sea=60&seed=0")
-  player = Player.at(tab, :sea(60))
+  player = Player.visiting(tab, :sea(60), seed: 0)
   tab.click("Hunts")
   expect player.reads(".today .streak") == ["Streak: 2"] and messages(tab).is_empty()
   tab.press("escape")
 
   player.play(first_moves_in_sea_60 + last_moves_in_sea_60)
-  expect player.reads(".ending .streak") == ["Streak: 3"]
+  expect streak_at_ending(tab) == ["Streak: 3"]
   expect tab.stored(:local, "herring-seas")
     == `{"best_by_sea":[[59,3],[58,2],[60,3]],"won_days":[20876,20877,20878]}`
 }
@@ -105,8 +105,7 @@ test "a bad item in the levels' stars costs no other level's" {
   tab = open_blank_tab()
   saved_text = `{"best_by_name":{"First Bubbles":3,"The Narrows":2,"Black Sound":4}}`
   tab.store(:local, "herring-progress", saved_text)
-  tab.visit("/?level=1&seed=1")
-  player = Player.at(tab, :level(1))
+  player = Player.visiting(tab, :level(1), seed: 1)
   others = ["First Bubbles, 3 stars", "The Narrows, 2 stars", "Black Sound, 0 stars"]
   tab.click("Hunts")
   expect others.all(label => tab.is_visible(label)) and messages(tab).is_empty()
@@ -120,18 +119,17 @@ test "a bad item in the levels' stars costs no other level's" {
 
 test "starting over forgets a hint, and the new school can be caught by its echoes alone" {
   set_time_limit(120s)
-  player = Player(9, 0, width: 700, height: 480)
+  player = Player(:level(9), seed: 0, window: small_window)
   player.tab.click("Hint")
   player.tab.click("Start over")
   player.catch_unaided(:level(9))
-  expect stars_shown(player) == 3
+  expect player.stars_shown() == 3
   expect player.reads(".onward button") == ["Hunt again", "Next hunt"]
 }
 
 test "after the ninth level comes today's sea, and a sea's stars are kept apart" {
   set_time_limit(300s)
-  tab = open_blank_tab()
-  tab.resize(700, 480)
+  tab = blank_tab(small_window)
 
   // This is how the game saved stars before it had numbered seas.
   eight_stars = `{"best_by_name":{"The Cove":1,"First Bubbles":1,"The Drop-off":1,"Seal Rock":1,`
@@ -145,10 +143,9 @@ test "after the ninth level comes today's sea, and a sea's stars are kept apart"
   tab.visit("/")
   expect tab.texts(css("h2")) == ["Sea 60"]
 
-  tab.visit("/?sea=3")
-  player = Player.at(tab, :sea(3))
+  player = Player.visiting(tab, :sea(3))
   player.catch_unaided(:sea(3))
-  expect stars_shown(player) == 3
+  expect player.stars_shown() == 3
   tab.click("Hunts")
   expect tab.is_visible("The Drop-off, 1 star") and tab.count(css(".grounds .won")) == 8 + 3
 }
