@@ -5,9 +5,8 @@
 //    (-1,2) (0,2)  (1,2)  [2,2]  [3,2]  [4,2]  (5,2)
 //        (-1,3) (0,3)  [1,3]  [2,3]  [3,3]
 //            (-1,4) (0,4)  [1,4]
-import test_tabs { css, open_tab, wait }
-import ./helpers { Player, settle, small_window }
-import ./picture/layout { Point, center_of }
+import test_tabs { css, open_tab }
+import ./helpers { Player, small_window }
 import ./rules/cell { Cell }
 
 with test_tabs
@@ -32,52 +31,6 @@ test "a call keeps the cells that fit its echo, and moves them a step away" {
   expect player.tab.count(css(".breath i.spare")) == 5
 }
 
-test "an arrow shows where a cell would flee, and a ring that it's cornered" {
-  player = Player(:level(1), seed: 0)
-  settle()
-  expect player.color_between(Cell(2, 1), Cell(3, 0)).r > 180
-  expect player.color_between(Cell(3, 2), Cell(4, 1)).r < 100
-  ring = player.color_at(center_of(Cell(3, 0)) + Point { x: 38.0 })
-  expect ring.g > 200 and ring.r < 110
-}
-
-test "a call that could lose the school has a warning and a red arrow" {
-  player = Player(:level(3), seed: 1)
-  expect player.reads(".peril").join("") == ""
-  player.tab.click("Call")
-  expect player.reads(".peril") == ["A call now will lose them to the deep."]
-  settle()
-  arrow = player.color_between(Cell(5, 0), Cell(6, 0))
-  expect arrow.r > 240 and arrow.g < 110
-}
-
-test "the warning counts the cells at risk" {
-  expect Player(:level(7), seed: 0).reads(".peril") == ["1 cell would flee into the deep."]
-}
-
-test "the Skerries alone opens by warning against a call" {
-  level = each(1..=9)
-  player = Player(:level(level), seed: 2, window: small_window)
-  expect player.news()
-    == if level == 7 {
-      "The school hides in one of 25 glowing cells. A call from here could lose them."
-    } else {
-      helpers.opening(player.sea.haunts.size)
-    }
-}
-
-test "starting over brings back the whole cloud and a full breath" {
-  player = Player(:level(1), seed: 4)
-  player.tab.click("Call")
-  player.tab.click("Start over")
-  expect player.news() == helpers.opening(11)
-  expect player.reads(".breath span") == ["Breath for 14 turns", "0 taken, par 9"]
-}
-
-test "a link to a level that doesn't exist opens the first" {
-  expect open_tab("/?level=99&seed=1").texts(css("h2")) == ["Hunt 1 The Cove"]
-}
-
 test "on a phone, the sea and every move are on the first screen" {
   player = Player(:level(9), seed: 0, window: (375, 700))
   expect not player.tab.overflows_horizontally(css("html"))
@@ -92,27 +45,11 @@ test "the rules explain the seas and the streak" {
   expect tab.has_text(css(".rules"), "with no hint, in a hunt begun that day")
 }
 
-test "on a phone, Hunts fits across the screen" {
-  tab = Player(:level(1), seed: 0, window: (340, 700)).tab
-  tab.click("Hunts")
-  expect not tab.overflows_horizontally(css("dialog, .seas button"))
-}
-
 test "the page stays muted after a reload" {
   player = Player(:level(1), seed: 0)
   player.tab.click("Mute")
   player.tab.reload()
   expect player.tab.is_visible("Unmute")
-}
-
-test "with reduced motion, a call's result is drawn at once" {
-  player = Player(:level(1), seed: 4)
-  player.tab.set_reduced_motion(true)
-  player.tab.set_frame_rate(10)
-  wait(1s)
-  player.tab.click("Call")
-  wait(200ms)
-  expect player.color_between(Cell(3, 2), Cell(4, 2)).r > 180
 }
 
 test "clicking about at random breaks nothing" {

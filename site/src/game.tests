@@ -1,69 +1,40 @@
-// Opening a numbered sea by its link.
-import test_tabs { css, open_blank_tab, open_tab, wait }
-import ./helpers { Player, settle }
+// The stars that a hunt earns, and what starting over forgets.
+import test_tabs
+import ./helpers { Player, small_window }
 import ./rules/cell { Cell }
-import ./rules/seas { numbered_sea }
 
 with test_tabs
 
-test "a link opens its sea, unless the sea is bad or a level's link is good" {
-  (query, heading) = each(
-    ("sea=1", "Sea 1"),
-    ("sea=9999", "Sea 9999"),
-    ("sea=0", "Hunt 1 The Cove"),
-    ("sea=10000", "Hunt 1 The Cove"),
-    ("sea=x", "Hunt 1 The Cove"),
-    ("sea=60&seed=x", "Sea 60"),
-    ("level=3&seed=2&sea=60", "Hunt 3 The Drop-off"),
-    ("level=12&seed=2&sea=60", "Sea 60"),
-  )
-
-  expect open_tab("/?{query}").texts(css("h2")) == [heading]
-}
-
-test "starting over keeps the sea, and leaves its link behind" {
-  tab = open_tab(each("/?sea=60", "/?sea=60&seed=3"))
-  tab.click("Start over")
-  expect tab.texts(css("h2")) == ["Sea 60"] and tab.address() == "/"
-}
-
-test "a link gives the same sea and school a week later, in a browser that has stars" {
-  set_time_limit(300s)
-  sea = numbered_sea(60).sea
-
-  // The opening cloud has 15 cells, so seed 15 deals the same school as seed 0.
-  (days, seed) = each((0, 0), (7, 0), (0, 15))
-  tab = open_blank_tab()
-  if days > 0 {
-    tab.store(:local, "herring-progress", `{"best_by_name":{"The Cove":3}}`)
-  }
-
-  wait(24h * days)
-  player = Player.visiting(tab, :sea(60), seed: seed)
-  expect player.reads(".breath span") == ["Breath for 14 turns", "0 taken, par 9"]
-  expect player.reads(".tools button")[1] == "Curtain ×3"
-  expect player.glowing_cells(sea.whale_start) == sea.haunts.keys()
-
-  _ = player.follow_hints(Deal { ground: :sea(60), seed: 0 }.begin())
-  expect player.reads("h2") == ["Sea 60 A mouthful of herring"]
+test "a hint costs the third star" {
+  player = Player(:level(1), seed: 1)
+  player.tab.click("Hint")
+  player.win_in_the_north()
   expect player.stars_shown() == 2
-  settle()
-  expect [2, 3].map(n => player.is_gold(Cell(n, 3), Cell(n + 1, 3))) == [false, true]
-
-  tab.click("Challenge a friend to this school")
-  expect tab.copied() is some(link) and link.ends_with("/?sea=60&seed={seed}")
-  tab.click("Hunt again")
-  expect player.reads("h2") == ["Sea 60"]
 }
 
-test "a catch in a sea leads to another, and a loss leads nowhere" {
-  set_time_limit(120s)
-  player = Player(:sea(60), seed: 0)
-  while not player.tab.is_visible("Hunt again") { player.tab.press("c") }
-  expect player.reads(".onward button") == ["Hunt again"]
+test "the third star is won on par, and lost one turn over it" {
+  (wasted, stars) = each((5, 3), (6, 2))
+  player = Player(:level(1), seed: 1)
+  player.corner_in_the_north()
+  for _ in 0..wasted { player.tab.click("Call") }
+  player.pick(Cell(3, 0))
+  expect player.stars_shown() == stars
+}
 
-  player.tab.click("Hunt again")
-  player.catch_unaided(:sea(60))
-  player.tab.click("Next hunt")
-  expect player.reads("h2") is [heading] and heading.starts_with("Sea ") and heading != "Sea 60"
+test "starting over brings back the whole cloud and a full breath" {
+  player = Player(:level(1), seed: 4)
+  player.tab.click("Call")
+  player.tab.click("Start over")
+  expect player.news() == helpers.opening(11)
+  expect player.reads(".breath span") == ["Breath for 14 turns", "0 taken, par 9"]
+}
+
+test "starting over forgets a hint, and the new school can be caught by its echoes alone" {
+  set_time_limit(120s)
+  player = Player(:level(9), seed: 0, window: small_window)
+  player.tab.click("Hint")
+  player.tab.click("Start over")
+  player.catch_unaided(:level(9))
+  expect player.stars_shown() == 3
+  expect player.reads(".onward button") == ["Hunt again", "Next hunt"]
 }

@@ -157,6 +157,12 @@ pub fn Player.corner_in_the_north(self) {
   @tab.click("Call")
 }
 
+// This goes on to a sure catch, on the fourth turn.
+pub fn Player.win_in_the_north(self) {
+  @corner_in_the_north()
+  @pick(Cell(3, 0))
+}
+
 // Asks the page for each hint, follows it, and returns what each said. `twin` is a copy of the
 // page's hunt, which tells which cell is marked, and the page has to agree about the move.
 pub fn Player.follow_hints(self, take twin: Hunt) -> List<Text> {

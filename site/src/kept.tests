@@ -220,31 +220,6 @@ test "when the old whale sees no way, that isn't kept as a hint" {
   }
 }
 
-test "a hint in another tab neither displaces the kept hunt nor counts against it" {
-  set_time_limit(300s)
-  first = partway_through_sea_60()
-  behind = Player.without_link(:sea(60))
-  unmoved = Player(:level(1), seed: 4)
-  first.play(last_moves_in_sea_60[..1])
-  for other in [behind, unmoved] { other.tab.press("h") }
-  expect behind.news() == first.news() and unmoved.news().starts_with("The old whale would")
-  for other in [behind, unmoved] { other.tab.close() }
-
-  first.tab.reload()
-  expect finish(first, moves: last_moves_in_sea_60[1..]) == (3, ["Streak: 1"])
-}
-
-test "a hint doesn't keep again a hunt that another tab has ended" {
-  set_time_limit(180s)
-  first = Player(:level(3), seed: 0)
-  first.play([:call, :call])
-  second = Player.without_link(:level(3))
-  first.play([:call])
-  second.tab.press("h")
-  expect messages(second.tab) == ["That hunt went on elsewhere, so here's a new one."]
-  expect second.news().starts_with("The school hides") and second.tab.stored(:local, key) is none
-}
-
 test "with no room to keep a hint, the hunt doesn't come back without it" {
   set_time_limit(180s)
   player = partway_through_sea_60()
@@ -252,17 +227,6 @@ test "with no room to keep a hint, the hunt doesn't come back without it" {
   player.tab.press("h")
   player.tab.reload()
   expect_afresh(player.tab, "Sea 60")
-}
-
-test "the message covers no button" {
-  set_time_limit(180s)
-  player = Player(:level(9), seed: 0, window: each((1280, 800), (375, 700), (700, 380)))
-  player.play([:call])
-  player.tab.reload()
-  wait(1s)
-  message = player.tab.bounding_box(css(".toast"))
-  buttons = player.tab.bounding_boxes(css("header button, .panel button"))
-  expect not buttons.any(button => button.overlaps(message))
 }
 
 // Players' browsers hold texts like these. If this fails, mend the code and not the texts.

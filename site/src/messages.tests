@@ -40,6 +40,17 @@ test "a message shows only its words and its ×, even to someone who's using the
   expect tab.texts(css(".toast button")) == ["×"]
 }
 
+test "the message that a hunt is as it was left covers no button" {
+  set_time_limit(180s)
+  player = Player(:level(9), seed: 0, window: each((1280, 800), (375, 700), (700, 380)))
+  player.play([:call])
+  player.tab.reload()
+  wait(1s)
+  message = player.tab.bounding_box(css(".toast"))
+  buttons = player.tab.bounding_boxes(css("header button, .panel button"))
+  expect not buttons.any(button => button.overlaps(message))
+}
+
 test "hunting again closes the message that the link is copied" {
   set_time_limit(120s)
   tab = lost_in_the_drop_off()

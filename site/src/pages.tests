@@ -47,6 +47,32 @@ test "a hint counts in the other tab even when their hunt isn't the kept one" {
   expect finish(second) == (2, [])
 }
 
+test "a hint in another tab neither displaces the kept hunt nor counts against it" {
+  set_time_limit(300s)
+  first = partway_through_sea_60()
+  behind = Player.without_link(:sea(60))
+  unmoved = Player(:level(1), seed: 4)
+  first.play(last_moves_in_sea_60[..1])
+  for other in [behind, unmoved] { other.tab.press("h") }
+  expect behind.news() == first.news() and unmoved.news().starts_with("The old whale would")
+  for other in [behind, unmoved] { other.tab.close() }
+
+  first.tab.reload()
+  expect finish(first, moves: last_moves_in_sea_60[1..]) == (3, ["Streak: 1"])
+}
+
+test "a hint doesn't keep again a hunt that another tab has ended" {
+  set_time_limit(180s)
+  first = Player(:level(3), seed: 0)
+  first.play([:call, :call])
+  second = Player.without_link(:level(3))
+  first.play([:call])
+  second.tab.press("h")
+  expect messages(second.tab) == ["That hunt went on elsewhere, so here's a new one."]
+  expect second.news().starts_with("The school hides")
+    and second.tab.stored(:local, "herring-hunt") is none
+}
+
 test "a tab that's behind catches up when it's shown, or else in place of a hint" {
   set_time_limit(300s)
   is_hidden = each(false, true)

@@ -43,6 +43,31 @@ fn is_warning_red(player: Player) -> Bool {
   warning(player) != "" and player.tab.count(css(".peril.calm")) == 0
 }
 
+test "a call that could lose the school has a warning and a red arrow" {
+  player = Player(:level(3), seed: 1)
+  expect player.reads(".peril").join("") == ""
+  player.tab.click("Call")
+  expect player.reads(".peril") == ["A call now will lose them to the deep."]
+  settle()
+  arrow = player.color_between(Cell(5, 0), Cell(6, 0))
+  expect arrow.r > 240 and arrow.g < 110
+}
+
+test "the warning counts the cells at risk" {
+  expect Player(:level(7), seed: 0).reads(".peril") == ["1 cell would flee into the deep."]
+}
+
+test "the Skerries alone opens by warning against a call" {
+  level = each(1..=9)
+  player = Player(:level(level), seed: 2, window: small_window)
+  expect player.news()
+    == if level == 7 {
+      "The school hides in one of 25 glowing cells. A call from here could lose them."
+    } else {
+      helpers.opening(player.sea.haunts.size)
+    }
+}
+
 test "while a curtain is previewed, the warning counts the call after it" {
   player = Player(:level(7), seed: 19)
   player.play([:call, :swim(Cell(0, 4)), :blow(Cell(4, 0))])

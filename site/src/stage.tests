@@ -1,6 +1,6 @@
-// What the canvas says of the curtains, the whale and the echo, read back from its pixels. In the
-// Drop-off, the whale begins at (-1,2), and the cells four steps east of it are (3,0), (3,1),
-// (3,2), (2,3) and (1,4).
+// What the canvas says of the curtains, the whale, the echo and the arrows, read back from its
+// pixels. In the Drop-off, the whale begins at (-1,2), and the cells four steps east of it are
+// (3,0), (3,1), (3,2), (2,3) and (1,4).
 import test_tabs { wait }
 import ./helpers { Player, partway_through_sea_60, settle }
 import ./picture/layout { border_between, center_of }
@@ -296,4 +296,23 @@ test "a hunt that comes back doesn't show its last call again" {
     wait(500ms)
     expect word_over_whale(player).0.is_empty()
   }
+}
+
+test "an arrow shows where a cell would flee, and a ring that it's cornered" {
+  player = Player(:level(1), seed: 0)
+  settle()
+  expect player.color_between(Cell(2, 1), Cell(3, 0)).r > 180
+  expect player.color_between(Cell(3, 2), Cell(4, 1)).r < 100
+  ring = player.color_at(center_of(Cell(3, 0)) + Point { x: 38.0 })
+  expect ring.g > 200 and ring.r < 110
+}
+
+test "with reduced motion, a call's result is drawn at once" {
+  player = Player(:level(1), seed: 4)
+  player.tab.set_reduced_motion(true)
+  player.tab.set_frame_rate(10)
+  wait(1s)
+  player.tab.click("Call")
+  wait(200ms)
+  expect player.color_between(Cell(3, 2), Cell(4, 2)).r > 180
 }

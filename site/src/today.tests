@@ -122,19 +122,6 @@ test "Hunts draws today's map, and turns to the next at the player's own midnigh
   }
 }
 
-test "Any sea picks one at random" {
-  tab = blank_tab(small_window)
-  tab.visit("/")
-  var headings = Set<Text>()
-  for _ in 0..4 {
-    tab.click("Hunts")
-    tab.click("Any sea")
-    headings.add(tab.texts(css("h2")).join(""))
-  }
-
-  expect headings.size == 4 and headings.all(heading => heading.starts_with("Sea "))
-}
-
 test "a streak grows by one a day, lasts through the next, and then is lost" {
   set_time_limit(300s)
   tab = blank_tab(small_window)

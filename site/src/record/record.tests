@@ -3,18 +3,12 @@ import ../helpers {
   Player, blank_tab, first_moves_in_sea_60, last_moves_in_sea_60, messages, small_window,
   streak_at_ending,
 }
-import ../rules/cell { Cell }
 
 with test_tabs
 
-fn win_for_sure(player: Player) {
-  player.corner_in_the_north()
-  player.pick(Cell(3, 0))
-}
-
 test "a level keeps its best stars, and the next visit opens the first level that has none" {
   player = Player(:level(1), seed: 1)
-  win_for_sure(player)
+  player.win_in_the_north()
   expect player.reads("hgroup p") == ["You knew just where they were, and caught them in 4 turns."]
   expect player.stars_shown() == 3
 
@@ -27,48 +21,6 @@ test "a level keeps its best stars, and the next visit opens the first level tha
   player.tab.click("Hunts")
   expect player.tab.is_visible("The Cove, 3 stars")
   expect player.tab.count(css(".grounds .won")) == 3
-}
-
-test "a hint costs the third star" {
-  player = Player(:level(1), seed: 1)
-  player.tab.click("Hint")
-  win_for_sure(player)
-  expect player.stars_shown() == 2
-}
-
-test "the third star is won on par, and lost one turn over it" {
-  (wasted, stars) = each((5, 3), (6, 2))
-  player = Player(:level(1), seed: 1)
-  player.corner_in_the_north()
-  for _ in 0..wasted { player.tab.click("Call") }
-  player.pick(Cell(3, 0))
-  expect player.stars_shown() == stars
-}
-
-test "a win leads to the next level, and the chart to any" {
-  player = Player(:level(1), seed: 1)
-  win_for_sure(player)
-  player.tab.click("Next hunt")
-  expect player.reads("h2") == ["Hunt 2 First Bubbles"] and player.tab.address() == "/"
-  player.tab.click("Hunts")
-  player.tab.click("Black Sound, 0 stars")
-  expect player.reads("h2") == ["Hunt 8 Black Sound"]
-  expect player.news() == helpers.opening(60)
-}
-
-test "closing the chart leaves the hunt as it was" {
-  player = Player(:level(1), seed: 1)
-  player.tab.click("Call")
-  player.tab.click("Hunts")
-  player.tab.press("escape")
-  expect player.reads("h2") == ["Hunt 1 The Cove"] and player.turns_taken() == 1
-}
-
-test "a challenge links to the same school" {
-  player = Player(:level(1), seed: 12)
-  win_for_sure(player)
-  player.tab.click("Challenge a friend to this school")
-  expect player.tab.copied() is some(link) and link.ends_with("/?level=1&seed=12")
 }
 
 test "saved stars that can't be read count as none" {
@@ -111,20 +63,10 @@ test "a bad item in the levels' stars costs no other level's" {
   expect others.all(label => tab.is_visible(label)) and messages(tab).is_empty()
   tab.press("escape")
 
-  win_for_sure(player)
+  player.win_in_the_north()
   tab.reload()
   tab.click("Hunts")
   expect others.all(label => tab.is_visible(label)) and tab.is_visible("The Cove, 3 stars")
-}
-
-test "starting over forgets a hint, and the new school can be caught by its echoes alone" {
-  set_time_limit(120s)
-  player = Player(:level(9), seed: 0, window: small_window)
-  player.tab.click("Hint")
-  player.tab.click("Start over")
-  player.catch_unaided(:level(9))
-  expect player.stars_shown() == 3
-  expect player.reads(".onward button") == ["Hunt again", "Next hunt"]
 }
 
 test "after the ninth level comes today's sea, and a sea's stars are kept apart" {

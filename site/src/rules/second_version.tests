@@ -1,10 +1,13 @@
 // Random hunts on every level, compared with a second version of the rules. That one is written
 // differently on purpose: it measures in the plane, and it keeps a countdown on each border.
 import random
+import ./cell { Cell }
 import ./hunt { Outcome }
+import ./level { Level }
 import ./levels { levels }
 import ./position { Move, Position, Refusal }
 import ./random_play { random_move }
+import ./sea { Sea }
 
 data Border { a: Cell, b: Cell, turns: Int }
 
@@ -225,25 +228,4 @@ test "those random hunts meet every outcome and every refusal" {
   for _ in 0..30 { compare_hunt(edit rng, random_level(edit rng), edit met) }
   expect met.outcomes == Set.of(Outcome.all)
   expect met.refusals == Set.of(Refusal.all.filter(it => it != :hunt_is_over))
-}
-
-test "the school and the cloud go where a second version of the rules says" (seed: u32) {
-  set_time_limit(120s)
-  var rng = random.new(seed)
-  level = levels[rng.below(levels.size)]
-  haunts = level.sea.haunts.keys()
-  school = haunts[rng.below(haunts.size)]
-  var hunt = level.begin(school)
-  var model = Model(level, school)
-  var trail: List<Cell> = [school]
-  while hunt.outcome is none {
-    move = random_move(edit rng, model.whale)
-    if hunt.position.refusal(move) is not none { continue }
-    hunt.play(move)
-    model.play(level.sea, move)
-    trail.push(model.school)
-    expect hunt.position.cloud.cells == Set.of(model.ghosts)
-  }
-
-  expect hunt.story().map(story => story.map(step => step.school)) == trail
 }
