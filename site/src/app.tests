@@ -6,10 +6,36 @@
 //        (-1,3) (0,3)  [1,3]  [2,3]  [3,3]
 //            (-1,4) (0,4)  [1,4]
 import test_tabs { css, open_tab }
-import ./helpers { Player, small_window }
+import ./helpers { Player, settle, small_window }
+import ./picture/layout { Point, center_of }
 import ./rules/cell { Cell }
 
 with test_tabs
+
+fn move_to(player: Player, cell: Cell, has_mouse: Bool) {
+  if has_mouse { return player.pick(cell) }
+  player.tap(cell)
+  player.tap(cell)
+}
+
+test "README.md's first hunt plays as it says, with a mouse or a finger" {
+  set_time_limit(120s)
+  has_mouse = each(true, false)
+  player = Player(:level(1), seed: 1)
+  expect player.reads("h2") == ["Hunt 1 The Cove"] and player.news() == helpers.opening(11)
+  player.tab.click("Call")
+  expect player.news() == "The echo was near. They're in one of 3 cells."
+  move_to(player, Cell(1, 1), has_mouse)
+  player.tab.click("Call")
+  expect player.news() == "The echo was near. You know just where they are."
+  expect player.tool() == "Lunge"
+  settle()
+  ring = player.color_at(center_of(Cell(3, 0)) + Point { x: 38.0 })
+  expect ring.r > 240 and ring.b < 110
+  move_to(player, Cell(3, 0), has_mouse)
+  expect player.reads("hgroup p") == ["You knew just where they were, and caught them in 4 turns."]
+  expect player.stars_shown() == 3 and player.tab.is_visible("Next hunt")
+}
 
 test "the first screen counts the cloud's cells by their echoes" {
   player = Player(:level(1), seed: 0)
