@@ -43,7 +43,7 @@ view Page() {
   <main class="dark game" on.keydown={keyboard.press(event)}>
     <Header/>
     <Stage/>
-    if game.hunt.outcome is some(outcome) { <Ending outcome={outcome}/> } else { <Panel/> }
+    if game.outing.hunt.outcome is some(outcome) { <Ending outcome={outcome}/> } else { <Panel/> }
     if @shows_chart { <Chart on.close={@shows_chart = false}/> }
     if @shows_help { <Help on.close={@shows_help = false}/> }
     <toasts.ToastList/>

@@ -42,8 +42,9 @@ pub live aim: Move? = if @cursor is some(cell) and @targets.has(cell) {
 }
 
 pub fn targets_of(choice: Tool) -> List<Cell> {
-  if game.hunt.outcome is not none { return [] }
-  game.level.sea.cells().filter(cell => game.hunt.position.refusal(choice.move_at(cell)) is none)
+  if game.outing.hunt.outcome is not none { return [] }
+  game.level.sea.cells()
+    .filter(cell => game.outing.hunt.position.refusal(choice.move_at(cell)) is none)
 }
 
 pub fn choose(choice: Tool) {
@@ -70,11 +71,11 @@ pub fn attempt(move: Move) {
   }
 
   replay.show_move(move)
-  sound.play(move, game.hunt)
+  sound.play(move, game.outing.hunt)
 
   // After a curtain the tool stays as it is, or the pointer would at once preview a swim, and hide
   // what the curtain has done.
-  can_finish = game.hunt.position.cloud.is_sure() and not targets_of(:lunge).is_empty()
+  can_finish = game.outing.hunt.position.cloud.is_sure() and not targets_of(:lunge).is_empty()
   choose(if can_finish { :lunge } else if move is :blow(_) { :curtain } else { :swim })
   @cursor = none
 }

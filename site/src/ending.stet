@@ -15,7 +15,7 @@ pub view Ending(outcome: Outcome) {
   <section class="panel ending" aria-label="How the hunt ended">
     <hgroup role="alert">
       <h2><small>{game.level.name}</small> " {words.headline(outcome)}"</h2>
-      <p>{words.verdict(outcome, game.hunt)}</p>
+      <p>{words.verdict(outcome, game.outing.hunt)}</p>
     </hgroup>
     <ul class="feats">
       <li><Star is_won={game.stars_won >= 1}/>"Catch the school"</li>

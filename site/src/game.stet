@@ -15,12 +15,10 @@ import ./today
 
 pub var outing = resume_kept_hunt(found => address.suits(found.deal)) else first_outing()
 
-pub live hunt = @outing.hunt
-
 // A move leaves this as it was, so a numbered sea isn't drawn again for `level`.
 pub live ground = @outing.deal.ground
 pub live level = level_of(@ground)
-pub live stars_won = stars_for(@hunt, @level.par, @outing.has_had_hint)
+pub live stars_won = stars_for(@outing.hunt, @level.par, @outing.has_had_hint)
 
 // Only a kept hunt is under way as the page opens.
 task greet {
@@ -86,7 +84,7 @@ pub fn play(move: Move) {
 }
 
 pub fn ask_old_whale() -> Advice? {
-  advice = try old_whale.advise(@hunt.position)
+  advice = try old_whale.advise(@outing.hunt.position)
   @outing.has_had_hint = true
   kept.note_hint(@outing)
   advice

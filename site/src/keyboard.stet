@@ -23,7 +23,7 @@ var listener = Listener()
 
 pub fn press(event: KeyEvent) {
   // After a hunt, the arrows belong to the replay's slider.
-  if game.hunt.outcome is not none { return }
+  if game.outing.hunt.outcome is not none { return }
   shortcut = @listener.press(event, commands) else return
 
   // Only an arrow repeats. Calls would use up the breath, and hints would freeze the page.
@@ -54,7 +54,7 @@ fn move_cursor(arrow: Arrow) {
   from = if controls.cursor is some(cell) and water.has(cell) {
     cell
   } else {
-    game.hunt.position.whale
+    game.outing.hunt.position.whale
   }
 
   choices = directions(arrow, from.row % 2 == 0).map(direction => from.toward(direction))

@@ -6,14 +6,14 @@ import ./help
 import ./rules/call { Echo }
 import ./words
 
-live position = game.hunt.position
+live position = game.outing.hunt.position
 
 live news = match controls.notice {
   some(:refused(refusal)) => words.explain(refusal)
   some(:hint(advice)) => words.hint(advice, @position)
   some(:no_hint) => "The old whale sees no way from here. Play on, or start over."
   some(:tap_again) => "This is only a preview. Tap the same cell again to do it."
-  none => words.report(game.hunt.moves().last(), @position)
+  none => words.report(game.outing.hunt.moves().last(), @position)
 }
 
 pub view Panel() {

@@ -7,22 +7,22 @@ import ./rules/position { Move }
 
 // The change that the picture shows. `changes` counts them, so that it can tell when there's
 // another.
-pub var change = Change.at_rest(game.hunt.position)
+pub var change = Change.at_rest(game.outing.hunt.position)
 pub var changes = 0
 
 // How many moves into the hunt that change is.
-pub var shown_step = game.hunt.moves().size
+pub var shown_step = game.outing.hunt.moves().size
 
-pub live last_step = (game.hunt.story()?.size else 1) - 1
+pub live last_step = (game.outing.hunt.story()?.size else 1) - 1
 
-pub live shown_trail: List<Cell> = match game.hunt.story() {
+pub live shown_trail: List<Cell> = match game.outing.hunt.story() {
   some(story) => story[..@shown_step + 1].map(step => step.school)
   none => []
 }
 
 // The picture shows the hunt as it stands, or once it's over, the step that the replay has come to.
-tested claim match game.hunt.story() {
-  none => @change.after == game.hunt.position and @shown_trail.is_empty()
+tested claim match game.outing.hunt.story() {
+  none => @change.after == game.outing.hunt.position and @shown_trail.is_empty()
   some(story) =>
     @change.after == story[@shown_step].position and @change.move == story[@shown_step].move
 }
@@ -30,12 +30,12 @@ tested claim match game.hunt.story() {
 // Shows a hunt that has just been dealt or picked up, without any of its moves.
 pub fn show_at_rest() {
   run.stop()
-  show(game.hunt.moves().size, Change.at_rest(game.hunt.position))
+  show(game.outing.hunt.moves().size, Change.at_rest(game.outing.hunt.position))
 }
 
 // Shows the move that the player has just made.
 pub fn show_move(move: Move) {
-  show(@shown_step + 1, Change { before: @change.after, move, after: game.hunt.position })
+  show(@shown_step + 1, Change { before: @change.after, move, after: game.outing.hunt.position })
 }
 
 pub action run() {
@@ -53,7 +53,7 @@ pub fn scrub_to(step: Int) {
 }
 
 fn show_again(step: Int) {
-  story = game.hunt.story() else return
+  story = game.outing.hunt.story() else return
   before = story[max(step - 1, 0)].position
   show(step, Change { before, move: story[step].move, after: story[step].position })
 }

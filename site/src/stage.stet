@@ -16,7 +16,7 @@ live showing = Scene {
   hint: controls.hinted_cell,
   aim: controls.aim,
   trail: replay.shown_trail,
-  ending: if replay.shown_step == replay.last_step { game.hunt.outcome } else { none },
+  ending: if replay.shown_step == replay.last_step { game.outing.hunt.outcome } else { none },
 }
 
 pub view Stage() {
